@@ -1,0 +1,65 @@
+fn splitter_of(phrases: [Str]) -> Splitter {
+  Splitter.new(phrases.map(phrase => Phrase(copy phrase.bytes)))
+}
+
+fn sent_size(split: [Piece]) -> Int {
+  var out = List<u8>()
+  pieces.put_all(edit out, split)
+  out.size
+}
+
+// Tries every literal and every phrase at every position.
+fn least_size(phrases: [Phrase], text: [u8]) -> Int {
+  var least = [0] + List.filled(text.size, 1_000_000)
+  for end in 1..=text.size {
+    for start in 0..end {
+      header = if end - start < 64 { 1 } else { 2 }
+      least[end] = min(least[end], least[start] + header + end - start)
+    }
+
+    for number, phrase in phrases {
+      if text[..end].ends_with(phrase) {
+        code = if number < 64 { 1 } else { 2 }
+        least[end] = min(least[end], least[end - phrase.size] + code)
+      }
+    }
+  }
+
+  least[text.size]
+}
+
+test "phrases and literals are mixed" {
+  expect splitter_of(["Flour ", " kg"]).split("Flour 40 kg")
+    == [:phrase(0), :literal("40".bytes), :phrase(1)]
+  expect splitter_of(["Flour "]).split("").is_empty()
+  expect splitter_of([]).split("Flour") == [:literal("Flour".bytes)]
+}
+
+test "the longest match isn't always the cheapest" {
+  expect splitter_of(["main eng", "main ", "engine room"]).split("main engine room")
+    == [:phrase(1), :phrase(2)]
+}
+
+// With few chunks, phrases often match and overlap. `filler` reaches the longer literal header.
+table Chunk | text: Str {
+  a         | "a"
+  b         | "b"
+  ab        | "abab"
+  filler    | "0123456789012345678901234567890"
+}
+
+type Chunks = List<Chunk> where 1 <= it.size <= 4
+type Sentence = List<Chunk> where it.size <= 24
+type Unused = Int where 0 <= it <= 70
+
+fn joined(chunks: [Chunk]) -> List<u8> { chunks.map(chunk => chunk.text).join("").into_bytes() }
+
+// The unused phrases push the others toward two-byte numbers.
+test "no split is cheaper" (unused: Unused, dictionary: List<Chunks>, sentence: Sentence) {
+  phrases = List.filled_by(unused, n => Phrase(copy "unused {n}".bytes))
+    + dictionary.map(chunks => Phrase(joined(chunks)))
+  text = joined(sentence)
+  split = Splitter.new(phrases).split(text)
+  expect pieces.expand(split, phrases) == text
+  expect sent_size(split) == least_size(phrases, text)
+}
