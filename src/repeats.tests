@@ -1,0 +1,46 @@
+fn picks(texts: [Str]) -> List<Text> {
+  pick_phrases(texts.map(text => copy text.bytes), 0).map(phrase => phrase.utf8_lossy())
+}
+
+test "the wording around changing numbers is picked, best first" {
+  expect picks(["Fresh water on board: 412 tonnes left", "Fresh water on board: 498 tonnes left"])
+    == ["Fresh water on board: ", " tonnes left"]
+}
+
+test "nothing is picked from text that doesn't repeat enough" {
+  expect picks([]).is_empty()
+  expect picks(["", ""]).is_empty()
+  expect picks(["The starboard stabiliser is leaking"]).is_empty()
+  expect picks(["ok", "ok"]).is_empty()
+}
+
+test "a phrase doesn't run from one text into the next" {
+  expect picks(["galley stores", "!bridge log", "galley stores", "!bridge log"])
+    == ["galley stores", "!bridge log"]
+}
+
+test "a phrase doesn't end inside a character" {
+  expect picks(["Καύσιμα: α", "Καύσιμα: β"]) == ["Καύσιμα: "]
+}
+
+test "occurrences that overlap count once" {
+  expect picks(["ab ab ab"]).is_empty()
+  expect free_occurrences([4, 0, 2, 6], 3, List.filled(10, false)) == [0, 4]
+}
+
+test "a word that's longer than a phrase is cut" {
+  expect picks(["x".repeat(1000)]) == ["x".repeat(255)]
+}
+
+table Word | text: Str {
+  pump     | "pump "
+  valve    | "valve "
+  leak     | "leak\n"
+}
+
+test "each pick is new, and occurs at least twice" (sentences: List<List<Word>>) {
+  texts = sentences.map(sentence => sentence.map(word => word.text).join(""))
+  picked = picks(texts.map(text => text[..]))
+  expect Set.of(picked).size == picked.size
+  for phrase in picked { expect texts.sum(text => text.count(phrase)) >= 2 }
+}
