@@ -13,6 +13,14 @@ pub fn Tally.new() -> Tally { Tally {} }
 
 pub fn Tally.account(self, number: Size) -> Account { @accounts.get(number) else Account {} }
 
+pub spec fn Tally.saved_by(self, number: Int) -> Int {
+  if Size.of(number) is some(key) and @accounts.get(key) is some(account) {
+    account.saved
+  } else {
+    0
+  }
+}
+
 // A use saves the phrase's text, less its number. If literal text comes next, the phrase pays for
 // that literal's header too, since an unbroken literal wouldn't have needed it.
 pub fn Tally.add(edit self, report: [Piece], phrases: [Phrase]) {
