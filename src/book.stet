@@ -1,0 +1,58 @@
+// The numbered editions of the dictionary for one direction of the link.
+//
+// Edition 0 is empty, and both offices have it from the start. Each later one adds phrases to the
+// one before, so a phrase number never changes its meaning.
+import bytes { Bytes }
+import crc
+import ./packet { Stamp }
+import ./pieces { Phrase }
+
+// `additions[n]` has the phrases that edition n + 1 added.
+pub type Book { pub readonly additions: List<List<Phrase>> = [] }
+  // An edition never changes or disappears.
+  claim every method { @additions.starts_with(old @additions) }
+
+pub Book is Bytes
+
+pub fn Book.new() -> Book { Book {} }
+
+pub fn Book.latest(self) -> Size { @additions.size }
+
+pub fn Book.add(edit self, take phrases: List<Phrase>) {
+  claim @additions == old @additions + [old phrases]
+
+  @additions.push(phrases)
+}
+
+// All of an edition's phrases, in the order of their numbers.
+pub fn Book.phrases(self, edition: Size) -> List<Phrase> {
+  require edition <= @latest()
+
+  @additions[..edition].flat_map(added => added)
+}
+
+pub fn Book.stamp(self, edition: Size) -> Stamp {
+  require edition <= @latest()
+
+  Stamp { number: edition, fingerprint: fingerprint(@additions[..edition]) }
+}
+
+// The stamp that the next edition would have, if it added these phrases.
+pub fn Book.next_stamp(self, phrases: List<Phrase>) -> Stamp {
+  Stamp { number: @latest() + 1, fingerprint: fingerprint(@additions + [phrases]) }
+}
+
+pub fn Book.has(self, stamp: Stamp) -> Bool {
+  stamp.number <= @latest() and @stamp(stamp.number) == stamp
+}
+
+// No phrase is empty, so a size of 0 can mark the end of an edition.
+fn fingerprint(additions: [List<Phrase>]) -> u32 {
+  var sum: u32 = 0
+  for added in additions {
+    for phrase in added { sum = crc.crc32(crc.crc32(sum, [u8(phrase.size)]), phrase) }
+    sum = crc.crc32(sum, [0])
+  }
+
+  sum
+}

@@ -1,0 +1,47 @@
+// What the traffic in one direction has cost and saved. The sender and the receiver each keep one,
+// and the two agree once everything has arrived.
+import bytes { Bytes }
+import ./packet { Packet, Proposal, Report }
+import ./pieces { Phrase }
+import ./savings { Tally }
+
+pub type Ledger {
+  pub readonly report_count: Size = 0,
+  pub readonly text_bytes: Int = 0,      // the reports as they were written
+  pub readonly report_bytes: Int = 0,    // their packets
+  pub readonly proposal_bytes: Int = 0,  // every copy of every proposal
+  attempts: Map<Size, u32> = Map(),      // by edition
+  tally: Tally = Tally(),
+}
+
+pub Ledger is Bytes
+
+pub fn Ledger.new() -> Ledger { Ledger {} }
+
+pub fn Ledger.times_sent(self, edition: Size) -> u32 { @attempts.get(edition) else 0 }
+
+// Charges for this attempt and any earlier ones, apart from those that are charged for already.
+pub fn Ledger.add_proposal(edit self, proposal: Proposal) {
+  charged = @times_sent(proposal.edition.number)
+  if proposal.attempt <= charged { return }
+  @proposal_bytes += Int(proposal.attempt - charged) * Packet.proposal(proposal).size()
+  @attempts[proposal.edition.number] = proposal.attempt
+}
+
+pub fn Ledger.add_report(edit self, report: Report, text_size: Size, phrases: [Phrase]) {
+  @report_count += 1
+  @text_bytes += text_size
+  @report_bytes += Packet.report(report).size()
+  @tally.add(report.pieces, phrases)
+}
+
+pub data Balance { uses: Int, saved: Int, cost: Int }
+
+pub fn Balance.is_repaid(self) -> Bool { @saved >= @cost }
+
+// `edition` is the one that added the phrase.
+pub fn Ledger.balance(self, number: Size, phrase: Phrase, edition: Size) -> Balance {
+  account = @tally.account(number)
+  cost = packet.entry_size(phrase) * @times_sent(edition)
+  Balance { uses: account.uses, saved: account.saved, cost }
+}
