@@ -16,8 +16,12 @@ pub fn estimate(known: [Phrase], added: [Phrase], reports: [List<u8>]) -> Tally 
   tally
 }
 
-// The bytes that these reports' pieces would have taken.
-pub fn encoded_size(phrases: [Phrase], reports: [List<u8>]) -> Int {
+// How much smaller these reports would have been with `added` than with just the `known` phrases.
+pub fn saving(known: [Phrase], added: [Phrase], reports: [List<u8>]) -> Int {
+  encoded_size(known, reports) - encoded_size(known + added, reports)
+}
+
+fn encoded_size(phrases: [Phrase], reports: [List<u8>]) -> Int {
   index = Splitter(phrases)
   reports.sum(report => index.split(report).sum(piece => piece.size()))
 }

@@ -1,0 +1,126 @@
+// The half of an office that proposes editions and encodes reports.
+//
+// Only one edition waits for its acknowledgment at a time, so proposals can't overtake each other.
+import bytes { Bytes }
+import ./book { Book }
+import ./learner
+import ./ledger { Ledger }
+import ./packet { Packet, Proposal, Report, Stamp }
+import ./pieces
+import ./refusal { Refusal }
+import ./savings { Tally }
+import ./splitter { Splitter }
+
+pub type Sender {
+  pub readonly book: Book = Book(),
+  pub readonly acknowledged: Size = 0,  // the edition that reports use
+  pub readonly ledger: Ledger = Ledger(),
+}
+  claim @acknowledged <= @book.additions.size
+  claim every method { @book.additions.starts_with(old @book.additions) }
+  claim every method except [acknowledge] { @acknowledged == old @acknowledged }
+
+pub Sender is Bytes
+
+pub fn Sender.new() -> Sender {
+  claim result.acknowledged == 0
+
+  Sender {}
+}
+
+// The edition that has been proposed and not yet acknowledged.
+pub fn Sender.pending(self) -> Size? {
+  if @acknowledged < @book.latest() { @book.latest() } else { none }
+}
+
+// A new edition, and how it would have done on the past reports.
+pub data Offer {
+  proposal: Proposal,
+  tally: Tally,
+  saved: Int,  // compared with the edition before
+  cost: Int,   // the proposal and its acknowledgment
+}
+
+// Returns none if no edition would pay for itself.
+pub fn Sender.propose(edit self, reports: [List<u8>]) -> Offer? {
+  spec known = old @book.phrases(@book.latest())
+  claim fails == (old @acknowledged < old @book.latest())
+  claim if fails or result is none { identical(self, old self) }
+  claim if succeeds and result is some(offer) {
+    added = offer.proposal.phrases
+    @book.additions == old @book.additions + [added]
+      and learner.each_pays(added, known.size, learner.estimate(known, added, reports))
+      and learner.saving(known, added, reports) > exchange_size(offer.proposal)
+  }
+
+  if @pending() is some(edition) { fail Refusal.awaiting_acknowledgment(edition) }
+  phrases = @book.phrases(@book.latest())
+  findings = learner.study(phrases, reports)
+  proposal = Proposal {
+    edition: @book.next_stamp(findings.added),
+    attempt: 1,
+    phrases: findings.added,
+  }
+
+  saved = learner.saving(phrases, findings.added, reports)
+  cost = exchange_size(proposal)
+  if saved <= cost { return none }
+
+  @book.add(findings.added)
+  @ledger.add_proposal(proposal)
+  Offer { proposal, tally: findings.tally, saved, cost }
+}
+
+fn exchange_size(proposal: Proposal) -> Int {
+  Packet.proposal(proposal).size() + Packet.acknowledgment(proposal.edition).size()
+}
+
+// Repeats a proposal, because it or its acknowledgment was lost.
+pub fn Sender.resend(edit self, edition: Size) -> Proposal {
+  claim succeeds == (1 <= edition <= @book.latest())
+  claim if fails {
+    identical(self, old self)
+  } else {
+    result.phrases == @book.additions[edition - 1]
+  }
+
+  if not (1 <= edition <= @book.latest()) { fail Refusal.never_proposed(edition) }
+  proposal = Proposal {
+    edition: @book.stamp(edition),
+    attempt: @ledger.times_sent(edition) + 1,
+    phrases: @book.additions[edition - 1],
+  }
+
+  @ledger.add_proposal(proposal)
+  proposal
+}
+
+// An acknowledgment that's late or repeated changes nothing.
+pub fn Sender.acknowledge(edit self, edition: Stamp) {
+  claim succeeds == @book.has(edition)
+  claim if fails {
+    identical(self, old self)
+  } else {
+    @acknowledged == max(old @acknowledged, edition.number)
+  }
+
+  if edition.number > @book.latest() { fail Refusal.never_proposed(edition.number) }
+  if not @book.has(edition) { fail Refusal.different_edition(edition.number) }
+  @acknowledged = max(@acknowledged, edition.number)
+}
+
+pub fn Sender.encode(edit self, text: [u8]) -> Report {
+  claim result.edition == @book.stamp(@acknowledged)
+  claim pieces.spells(result.pieces, @book.phrases(@acknowledged), text)
+  claim @book.additions == old @book.additions
+
+  index = Splitter(@book.phrases(@acknowledged))
+  report = Report {
+    edition: @book.stamp(@acknowledged),
+    serial: @ledger.report_count + 1,
+    pieces: index.split(text),
+  }
+
+  @ledger.add_report(report, text.size, index.phrases)
+  report
+}
