@@ -1,0 +1,82 @@
+// The half of an office that accepts editions and decodes reports.
+import bytes { Bytes }
+import crc
+import ./book { Book }
+import ./ledger { Ledger }
+import ./packet { Proposal, Report, Stamp }
+import ./pieces
+import ./refusal { Refusal }
+
+pub type Receiver {
+  pub readonly book: Book = Book(),
+  pub readonly ledger: Ledger = Ledger(),
+
+  // The checksums of the texts that have arrived, by serial number. A number has several if the
+  // sender has used it again, as it does after it's restored from a backup.
+  arrived: Map<Size, List<u32>> = Map(),
+}
+  claim every method { @book.additions.starts_with(old @book.additions) }
+
+pub Receiver is Bytes
+
+pub fn Receiver.new() -> Receiver { Receiver {} }
+
+// Returns the edition to acknowledge. A repeated proposal is acknowledged again, since the first
+// acknowledgment may have been lost.
+pub fn Receiver.accept(edit self, proposal: Proposal) -> Stamp {
+  claim if fails { identical(self, old self) }
+  claim if succeeds {
+    result == proposal.edition
+      and @book.has(result)
+      and @book.additions[result.number - 1] == proposal.phrases
+  }
+
+  number = proposal.edition.number
+  if number == 0 { fail Refusal.unreadable }
+  if number > @book.latest() + 1 { fail Refusal.missing_edition(@book.latest() + 1) }
+
+  var updated = copy @book
+  if number > updated.latest() { updated.add(proposal.phrases) }
+  if not updated.has(proposal.edition) or updated.additions[number - 1] != proposal.phrases {
+    fail Refusal.different_edition(number)
+  }
+
+  @book = updated
+  @ledger.add_proposal(proposal)
+  proposal.edition
+}
+
+// Returns a report's text, in the edition that it names, whichever have come since.
+pub fn Receiver.decode(self, report: Report) -> List<u8> {
+  claim succeeds
+    == (@book.has(report.edition) and every piece in report.pieces {
+      pieces.is_known(piece, @book.phrases(report.edition.number))
+    })
+
+  claim if succeeds {
+    pieces.spells(report.pieces, @book.phrases(report.edition.number), result)
+  }
+
+  number = report.edition.number
+  if number > @book.latest() { fail Refusal.missing_edition(@book.latest() + 1) }
+  if not @book.has(report.edition) { fail Refusal.different_edition(number) }
+  pieces.expand(report.pieces, @book.phrases(number)) else fail Refusal.unreadable
+}
+
+// `variant` is 1 for the first text that arrives with a serial number, 2 for the next and so on.
+pub data Delivery { text: List<u8>, variant: Size }
+
+// Decodes a report and enters it in the ledger. Returns none if it has arrived before.
+pub fn Receiver.receive(edit self, report: Report) -> Delivery? {
+  claim if fails or result is none { identical(self, old self) }
+  claim if succeeds and result is some(delivery) { delivery.text == (old self).decode(report) }
+
+  text = @decode(report)
+  checksum = crc.crc32(0, text)
+  if @arrived.get(report.serial) is some(known) and known.has(checksum) { return none }
+
+  @ledger.add_report(report, text.size, @book.phrases(report.edition.number))
+  edit checksums = @arrived.get_or_insert(report.serial, [])
+  checksums.push(checksum)
+  Delivery { text, variant: checksums.size }
+}
