@@ -11,9 +11,9 @@ pub type Receiver {
   pub readonly book: Book = Book(),
   pub readonly ledger: Ledger = Ledger(),
 
-  // The checksums of the texts that have arrived, by serial number. A number has several if the
-  // sender has used it again, as it does after it's restored from a backup.
-  arrived: Map<Size, List<u32>> = Map(),
+  // Each report's serial number and the checksum of its text. The number alone won't do, since a
+  // sender uses it again after it's restored from a backup.
+  arrived: Set<(Size, u32)> = Set(),
 }
   claim every method { @book.additions.starts_with(old @book.additions) }
 
@@ -63,20 +63,16 @@ pub fn Receiver.decode(self, report: Report) -> List<u8> {
   pieces.expand(report.pieces, @book.phrases(number)) else fail Refusal.unreadable
 }
 
-// `variant` is 1 for the first text that arrives with a serial number, 2 for the next and so on.
-pub data Delivery { text: List<u8>, variant: Size }
-
 // Decodes a report and enters it in the ledger. Returns none if it has arrived before.
-pub fn Receiver.receive(edit self, report: Report) -> Delivery? {
+pub fn Receiver.receive(edit self, report: Report) -> List<u8>? {
   claim if fails or result is none { identical(self, old self) }
-  claim if succeeds and result is some(delivery) { delivery.text == (old self).decode(report) }
+  claim if succeeds and result is some(text) { text == (old self).decode(report) }
 
   text = @decode(report)
-  checksum = crc.crc32(0, text)
-  if @arrived.get(report.serial) is some(known) and known.has(checksum) { return none }
+  identity = (report.serial, crc.crc32(0, text))
+  if @arrived.has(identity) { return none }
 
+  @arrived.add(identity)
   @ledger.add_report(report, text.size, @book.phrases(report.edition.number))
-  edit checksums = @arrived.get_or_insert(report.serial, [])
-  checksums.push(checksum)
-  Delivery { text, variant: checksums.size }
+  text
 }

@@ -50,10 +50,9 @@ test "a report is read in its own edition" {
 test "only the same serial number with the same text is a duplicate" {
   var receiver = holding(["flour"])
   report = report_of(["flour"], [:phrase(0)])
-  expect receiver.receive(report) == Delivery { text: "flour".bytes, variant: 1 }
+  expect receiver.receive(report) == "flour".bytes
   expect receiver.receive(report) is none
-  expect receiver.receive(Report { ..report, serial: 2 })
-    == Delivery { text: "flour".bytes, variant: 1 }
-  expect receiver.receive(Report { ..report, pieces: [] }) == Delivery { text: [], variant: 2 }
+  expect receiver.receive(Report { ..report, serial: 2 }) == "flour".bytes
+  expect receiver.receive(Report { ..report, pieces: [:literal("tea".bytes)] }) == "tea".bytes
   expect receiver.ledger.report_count == 3
 }

@@ -1,0 +1,64 @@
+// What each command does. Each returns what to tell the user.
+//
+// A command may be killed between writing the state and writing a tray, so the order matters. A
+// report goes in its tray first, so that running the command again can't lose it or number it
+// twice. An edition goes in the state first, so that the other office never relies on one that's
+// forgotten.
+import ./folder { Office }
+import ./packet { Packet, Proposal, Report, Stamp }
+import ./refusal { Refusal }
+
+pub fn init(dir: Path, name: Str, peer: Str) -> Text {
+  folder.create(dir, name, peer)
+  "made the office {name}, which talks to {peer}"
+}
+
+pub fn encode(dir: Path, text: [u8]) -> Text {
+  _lock = folder.lock(dir)
+  var office = folder.load(dir)
+  report = office.sender.encode(text)
+  name = folder.post(dir, office, :report(report))
+  folder.save(dir, office)
+  sizes = "{byte_count(text.size)} as {Packet.report(report).size().with_commas()}"
+  "report {report.serial} in edition {report.edition.number}, {sizes}: send {name}"
+}
+
+pub fn receive(dir: Path, bytes: [u8]) -> Text {
+  _lock = folder.lock(dir)
+  var office = folder.load(dir)
+  match packet.decode(bytes, office.incoming()) else fail Refusal.unreadable {
+    :proposal(proposal) => receive_proposal(dir, edit office, proposal)
+    :acknowledgment(edition) => receive_acknowledgment(dir, edit office, edition)
+    :report(report) => receive_report(dir, edit office, report)
+  }
+}
+
+fn receive_proposal(dir: Path, edit office: Office, proposal: Proposal) -> Text {
+  edition = office.receiver.accept(proposal)
+  folder.save(dir, office)
+  name = folder.post(dir, office, :acknowledgment(edition))
+  "edition {edition.number} is accepted: send {name}"
+}
+
+fn receive_acknowledgment(dir: Path, edit office: Office, edition: Stamp) -> Text {
+  office.sender.acknowledge(edition)
+  folder.save(dir, office)
+  "edition {edition.number} is acknowledged: reports use edition {office.sender.acknowledged}"
+}
+
+fn receive_report(dir: Path, edit office: Office, report: Report) -> Text {
+  text = office.receiver.receive(report) else return "report {report.serial} has arrived before"
+  name = folder.deliver(dir, report.serial, text)
+  folder.save(dir, office)
+  "report {report.serial} in edition {report.edition.number}, {byte_count(text.size)}: read {name}"
+}
+
+// Returns the report's text, and records nothing.
+pub fn decode(dir: Path, bytes: [u8]) -> List<u8> {
+  office = folder.load(dir)
+  decoded = packet.decode(bytes, office.incoming()) else fail Refusal.unreadable
+  :report(report) = decoded else fail Refusal.not_a_report
+  office.receiver.decode(report)
+}
+
+fn byte_count(size: Int) -> Text { size.with_noun("byte", "bytes") }

@@ -1,0 +1,105 @@
+// An office's folder. Nothing else writes files.
+//
+//     state     the editions and ledgers of both directions
+//     outbox/   packets for the link to carry to the other office
+//     inbox/    the reports that have arrived
+import bytes { Bytes }
+import crc
+import io
+import ./packet { Packet, Route }
+import ./receiver { Receiver }
+import ./sender { Sender }
+
+// The ship and the shore are alike, and each has a dictionary of its own for what it sends.
+pub data Office {
+  name: Text,
+  peer: Text,
+  sender: Sender = Sender(),
+  receiver: Receiver = Receiver(),
+}
+
+Office is Bytes { is_saved = true }
+
+pub fn Office.outgoing(self) -> Route { Route.between(@name, @peer) }
+
+pub fn Office.incoming(self) -> Route { Route.between(@peer, @name) }
+
+pub table Problem | message: LogLine {
+  exists          | "there's an office here already"
+  missing         | "there's no office here. Make one with init"
+  damaged         | "the state file is damaged"
+}
+
+pub fn create(dir: Path, name: Str, peer: Str) {
+  io.make_folders(dir)
+  _lock = io.lock("{dir}/")
+  io.save_new("{dir}/state", state_bytes(Office {
+    name,
+    peer,
+  })) catch io.Error { reason: :exists, .. } {
+    fail Problem.exists
+  }
+}
+
+// A command that changes the office holds this from before it loads until it ends.
+pub fn lock(dir: Path) -> io.Lock {
+  io.lock("{dir}/") catch io.Error { reason: :missing, .. } { fail Problem.missing }
+}
+
+pub fn load(dir: Path) -> Office {
+  saved = io.read("{dir}/state") catch io.Error { reason: :missing, .. } { fail Problem.missing }
+  read_state(saved) else fail Problem.damaged
+}
+
+pub fn save(dir: Path, office: Office) { io.save("{dir}/state", state_bytes(office)) }
+
+fn state_bytes(office: Office) -> List<u8> {
+  var out = bytes.encode(office)
+  out.put_be32(crc.crc32(0, out))
+  out
+}
+
+fn read_state(saved: [u8]) -> Office? {
+  end = saved.size - 4
+  if (try saved.be32(end)) != crc.crc32(0, saved[..end]) { return none }
+  bytes.try_decode<Office>(saved[..end])
+}
+
+// Puts a packet in the outbox, and returns its name in the office's folder.
+pub fn post(dir: Path, office: Office, sent: Packet) -> Text {
+  contents = packet.encode(sent, office.outgoing())
+  match sent {
+    :proposal(proposal) =>
+      replace_file(dir, "outbox", "proposal-{proposal.edition.number}.pkt", contents)
+    :acknowledgment(edition) => replace_file(dir, "outbox", "ack-{edition.number}.pkt", contents)
+    :report(report) => add_report_file(dir, "outbox", report.serial, "pkt", contents)
+  }
+}
+
+// Puts a report's text in the inbox, and returns its name in the office's folder.
+pub fn deliver(dir: Path, serial: Size, text: [u8]) -> Text {
+  add_report_file(dir, "inbox", serial, "txt", text)
+}
+
+// A serial number can come round again after a crash or a restore. So that no report replaces
+// another, the second to be called report-7 becomes report-7-2.
+fn add_report_file(dir: Path, tray: Str, serial: Size, extension: Str, contents: [u8]) -> Text {
+  var name = "report-{serial}.{extension}", count = 1
+  while holds_other("{dir}/{tray}/{name}", contents) {
+    count += 1
+    name = "report-{serial}-{count}.{extension}"
+  }
+
+  replace_file(dir, tray, name, contents)
+}
+
+fn holds_other(file: Path, contents: [u8]) -> Bool {
+  held = io.read(file) catch io.Error { reason: :missing, .. } { return false }
+  held != contents
+}
+
+fn replace_file(dir: Path, tray: Str, name: Str, contents: [u8]) -> Text {
+  io.make_folders("{dir}/{tray}")
+  io.save("{dir}/{tray}/{name}", contents)
+  "{tray}/{name}"
+}
