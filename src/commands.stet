@@ -4,6 +4,7 @@
 // report goes in its tray first, so that running the command again can't lose it or number it
 // twice. An edition goes in the state first, so that the other office never relies on one that's
 // forgotten.
+import ./display
 import ./folder { Office }
 import ./packet { Packet, Proposal, Report, Stamp }
 import ./refusal { Refusal }
@@ -11,6 +12,30 @@ import ./refusal { Refusal }
 pub fn init(dir: Path, name: Str, peer: Str) -> Text {
   folder.create(dir, name, peer)
   "made the office {name}, which talks to {peer}"
+}
+
+pub fn propose(dir: Path, reports: [List<u8>]) -> Text {
+  _lock = folder.lock(dir)
+  var office = folder.load(dir)
+  known_count = office.sender.book.phrases(office.sender.book.latest()).size
+  offer = office.sender.propose(reports)
+    else return "no new edition would pay for itself on these reports"
+  folder.save(dir, office)
+  name = folder.post(dir, office, :proposal(offer.proposal))
+  summary = "edition {offer.proposal.edition.number} would have saved {byte_count(offer.saved)}, and costs {offer.cost.with_commas()}"
+  "{display.offer(offer, known_count)}{summary}: send {name}"
+}
+
+// With no edition, it resends the one that's waiting for its acknowledgment.
+pub fn resend(dir: Path, edition: Size?) -> Text {
+  _lock = folder.lock(dir)
+  var office = folder.load(dir)
+  number =
+    edition else office.sender.pending() else return "no edition is waiting for an acknowledgment"
+  proposal = office.sender.resend(number)
+  folder.save(dir, office)
+  name = folder.post(dir, office, :proposal(proposal))
+  "edition {number}, attempt {proposal.attempt}: send {name}"
 }
 
 pub fn encode(dir: Path, text: [u8]) -> Text {

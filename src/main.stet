@@ -15,6 +15,8 @@ Options is cli.Cli { office as "OFFICE", command as "COMMAND" }
 
 type Command =
   | init(Names)                     // make a new office
+  | propose(reports: Files)         // study past reports, and propose the next edition
+  | resend(edition: Size?)          // repeat a proposal (by default, the unacknowledged one)
   | encode(report: cli.FileOrDash)  // put a report's packet in the outbox
   | receive(packets: Files)         // take in packets from the other office
   | decode(packet: cli.FileOrDash)  // print a report's text, and record nothing
@@ -33,6 +35,20 @@ const refused: u8 = 1
 const failed: u8 = 2
 
 fn read_input(file: cli.FileOrDash) -> List<u8> { io.reader_or_stdin(file.path()).read_all() }
+
+// A file that's named twice, as by two patterns that overlap, would look like a repeated report.
+fn read_distinct(files: [cli.File]) -> List<List<u8>> {
+  var reports = List<List<u8>>(), seen = Set<(Int, Int)>()
+  for named in files {
+    report = io.reader(named.path()).read_all()
+    stat = io.stat(named.path()) else fail io.error(named.path(), :missing)
+    if seen.has((stat.device, stat.inode)) { continue }
+    seen.add((stat.device, stat.inode))
+    reports.push(report)
+  }
+
+  reports
+}
 
 // One bad packet doesn't hold up the others. Returns the exit code.
 fn receive_all(dir: Path, files: [cli.File]) -> u8 {
@@ -57,6 +73,8 @@ fn receive_all(dir: Path, files: [cli.File]) -> u8 {
 fn run(dir: Path, command: Command) -> u8 {
   match command {
     :init(names) => Console.print(commands.init(dir, names.name, names.peer))
+    :propose(reports) => Console.print(commands.propose(dir, read_distinct(reports)))
+    :resend(edition) => Console.print(commands.resend(dir, edition))
     :encode(report) => Console.print(commands.encode(dir, read_input(report)))
     :receive(packets) => return receive_all(dir, packets)
     :decode(packet) => io.write_stdout(commands.decode(dir, read_input(packet)))

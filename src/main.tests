@@ -18,6 +18,11 @@ fn contents(path: Str) -> List<u8> { read_file_bytes(path) else panic("{path} is
 
 fn with_offices(scene: fn()) {
   scenarios.run(main, autostart: false, files: [("note", "All is well.\n")], () => {
+    for day in 1..=4 {
+      write_file("water{day}", "Fresh water remaining on board: {day}00 tonnes at midnight\n")
+      write_file("pump{day}", "Ballast pump {day} was inspected, and has no defects\n")
+    }
+
     _ = output_of("ship init --name aurora --peer bergen")
     _ = output_of("shore init --name bergen --peer aurora")
     scene()
@@ -92,5 +97,79 @@ test "an office is made once, and has to be there and whole" with scenarios {
     state[state.find_bytes("aurora") else panic("the name is saved")] = 'b'
     write_file("ship/state", state)
     expect run_command("ship encode note") == complaint(2, "ship: the state file is damaged")
+  })
+}
+
+const propose_water = "ship propose water1 water2 water3"
+
+fn agree_on_water() {
+  _ = output_of(propose_water)
+  _ = output_of("shore receive ship/outbox/proposal-1.pkt")
+  _ = output_of("ship receive shore/outbox/ack-1.pkt")
+}
+
+test "an edition is used once it's acknowledged, and not before" with scenarios {
+  with_offices(() => {
+    expect output_of(propose_water) == """
+      number  past uses  would save  cost  phrase
+           0          3          90    33  "Fresh water remaining on board: "
+           1          3          57    21  " tonnes at midnight\\n"
+      edition 1 would have saved 150 bytes, and costs 75: send outbox/proposal-1.pkt
+
+      """
+    expect output_of("shore receive ship/outbox/proposal-1.pkt")
+      == "edition 1 is accepted: send outbox/ack-1.pkt\n"
+    expect output_of("ship encode water4")
+      == "report 1 in edition 0, 55 bytes as 67: send outbox/report-1.pkt\n"
+    expect output_of("ship receive shore/outbox/ack-1.pkt")
+      == "edition 1 is acknowledged: reports use edition 1\n"
+    expect output_of("ship encode water4")
+      == "report 2 in edition 1, 55 bytes as 17: send outbox/report-2.pkt\n"
+    expect run_command("shore decode ship/outbox/proposal-1.pkt")
+      == complaint(1, "the packet isn't a report. Use receive")
+  })
+}
+
+test "a report that's overtaken by a new edition still decodes" with scenarios {
+  with_offices(() => {
+    agree_on_water()
+    _ = output_of("ship encode water4")
+    expect output_of("ship propose pump1 pump2 pump3").contains("\n     2  ")
+    _ = output_of("shore receive ship/outbox/proposal-2.pkt ship/outbox/report-1.pkt")
+    expect contents("shore/inbox/report-1.txt") == contents("water4")
+  })
+}
+
+test "a lost proposal is resent, and no other is made meanwhile" with scenarios {
+  with_offices(() => {
+    expect output_of("ship resend") == "no edition is waiting for an acknowledgment\n"
+    expect run_command("ship resend 1") == complaint(1, "this office hasn't proposed edition 1")
+    _ = output_of(propose_water)
+    remove_file("ship/outbox/proposal-1.pkt")
+    expect run_command("ship propose pump1 pump2 pump3")
+      == complaint(1, "edition 1 isn't acknowledged yet. If it was lost, use resend")
+    expect output_of("ship resend") == "edition 1, attempt 2: send outbox/proposal-1.pkt\n"
+    _ = output_of("shore receive ship/outbox/proposal-1.pkt")
+  })
+}
+
+test "an office that has lost an edition gets it again" with scenarios {
+  with_offices(() => {
+    backup = contents("shore/state")
+    agree_on_water()
+    write_file("shore/state", backup)
+    _ = output_of("ship encode water4")
+    expect run_command("shore decode ship/outbox/report-1.pkt")
+      == complaint(1, "edition 1 is missing here. Ask the other office to resend it")
+    _ = output_of("ship resend 1")
+    _ = output_of("shore receive ship/outbox/proposal-1.pkt ship/outbox/report-1.pkt")
+    expect contents("shore/inbox/report-1.txt") == contents("water4")
+  })
+}
+
+test "a report that's named twice is studied once" with scenarios {
+  with_offices(() => {
+    expect output_of("ship propose water1 ./water1 water1")
+      == "no new edition would pay for itself on these reports\n"
   })
 }
