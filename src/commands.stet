@@ -4,7 +4,7 @@
 // report goes in its tray first, so that running the command again can't lose it or number it
 // twice. An edition goes in the state first, so that the other office never relies on one that's
 // forgotten.
-import ./display
+import ./display { byte_count }
 import ./folder { Office }
 import ./packet { Packet, Proposal, Report, Stamp }
 import ./refusal { Refusal }
@@ -86,4 +86,4 @@ pub fn decode(dir: Path, bytes: [u8]) -> List<u8> {
   office.receiver.decode(report)
 }
 
-fn byte_count(size: Int) -> Text { size.with_noun("byte", "bytes") }
+pub fn status(dir: Path) -> Text { display.status(folder.load(dir)) }

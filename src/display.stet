@@ -1,8 +1,14 @@
 // The tables that commands print.
+import printf
 import unicode
+import ./book { Book }
+import ./folder { Office }
+import ./ledger { Ledger }
 import ./packet
 import ./pieces { Phrase }
 import ./sender { Offer }
+
+pub fn byte_count(size: Int) -> Text { size.with_noun("byte", "bytes") }
 
 // Phrases come from the other office too, so they mustn't be able to control the terminal.
 fn quoted(phrase: Phrase) -> Text {
@@ -40,4 +46,47 @@ pub fn offer(offer: Offer, first_number: Size) -> Text {
   }
 
   unicode.format_table(rows, [:right, :right, :right, :right])
+}
+
+pub fn status(office: Office) -> Text {
+  sender = office.sender
+  receiver = office.receiver
+  waiting = if sender.pending() is some(edition) {
+    ", and edition {edition} is waiting for its acknowledgment"
+  } else {
+    ""
+  }
+
+  name = printf.replace_control_chars(office.name)
+  peer = printf.replace_control_chars(office.peer)
+  "From {name} to {peer}: reports use edition {sender.acknowledged}{waiting}\n"
+    + traffic(sender.book, sender.ledger)
+    + "\nFrom {peer} to {name}: the latest edition here is {receiver.book.latest()}\n"
+    + traffic(receiver.book, receiver.ledger)
+}
+
+fn traffic(book: Book, ledger: Ledger) -> Text {
+  net = ledger.text_bytes - ledger.report_bytes - ledger.proposal_bytes
+  reports = ledger.report_count.with_noun("report", "reports")
+  "{reports}, {byte_count(ledger.text_bytes)} as {ledger.report_bytes.with_commas()}. "
+    + "Proposals took {ledger.proposal_bytes.with_commas()}, "
+    + "so the link is {byte_count(net.abs())} {if net < 0 { "behind" } else { "ahead" }}\n"
+    + balances(book, ledger)
+}
+
+fn balances(book: Book, ledger: Ledger) -> Text {
+  if book.latest() == 0 { return "" }
+  var rows: List<List<Text>> = [["number", "edition", "uses", "saved", "cost", "repaid", "phrase"]]
+  var number = 0
+  for edition in 1..=book.latest() {
+    for phrase in book.additions[edition - 1] {
+      balance = ledger.balance(number, phrase, edition)
+      figures = [number, edition, balance.uses, balance.saved, balance.cost]
+      repaid = if balance.is_repaid() { "yes" } else { "no" }
+      rows.push(figures.map(figure => figure.with_commas()) + [repaid, quoted(phrase)])
+      number += 1
+    }
+  }
+
+  unicode.format_table(rows, [:right, :right, :right, :right, :right])
 }

@@ -14,12 +14,13 @@ data Options {
 Options is cli.Cli { office as "OFFICE", command as "COMMAND" }
 
 type Command =
-  | init(Names)                     // make a new office
-  | propose(reports: Files)         // study past reports, and propose the next edition
-  | resend(edition: Size?)          // repeat a proposal (by default, the unacknowledged one)
+  | init(Names)  // make a new office
+  | propose(reports: Files)  // study past reports, and propose the next edition
+  | resend(edition: Size?)  // repeat a proposal (by default, the unacknowledged one)
   | encode(report: cli.FileOrDash)  // put a report's packet in the outbox
-  | receive(packets: Files)         // take in packets from the other office
+  | receive(packets: Files)  // take in packets from the other office
   | decode(packet: cli.FileOrDash)  // print a report's text, and record nothing
+  | status  // show the editions, and whether each phrase has repaid its cost
 
 data Names {
   name: Name,  // what this office is called
@@ -78,6 +79,7 @@ fn run(dir: Path, command: Command) -> u8 {
     :encode(report) => Console.print(commands.encode(dir, read_input(report)))
     :receive(packets) => return receive_all(dir, packets)
     :decode(packet) => io.write_stdout(commands.decode(dir, read_input(packet)))
+    :status => io.write_stdout(commands.status(dir))
   }
 
   0

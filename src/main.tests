@@ -173,3 +173,42 @@ test "a report that's named twice is studied once" with scenarios {
       == "no new edition would pay for itself on these reports\n"
   })
 }
+
+test "both offices see the same balance for each phrase" with scenarios {
+  with_offices(() => {
+    agree_on_water()
+    _ = output_of("ship propose pump1 pump2 pump3")
+    _ = output_of("ship resend")
+    _ = output_of("ship encode water4")
+    write_file("note", "Moored: 9 tonnes at midnight\n")
+    _ = output_of("ship encode note")
+    sent = "ship/outbox/report-2.pkt ship/outbox/proposal-2.pkt ship/outbox/report-1.pkt"
+    _ = output_of("shore receive {sent} {sent}")
+
+    traffic = """
+      2 reports, 84 bytes as 39. Proposals took 187, so the link is 142 bytes behind
+      number  edition  uses  saved  cost  repaid  phrase
+           0        1     1     30    33  no      "Fresh water remaining on board: "
+           1        1     2     38    21  yes     " tonnes at midnight\\n"
+           2        2     0      0    72  no      " was inspected, and has no defects\\n"
+           3        2     0      0    28  no      "Ballast pump "
+      """
+    idle = "0 reports, 0 bytes as 0. Proposals took 0, so the link is 0 bytes ahead"
+    expect output_of("ship status") == """
+      From aurora to bergen: reports use edition 1, and edition 2 is waiting for its acknowledgment
+      {traffic}
+
+      From bergen to aurora: the latest edition here is 0
+      {idle}
+
+      """
+    expect output_of("shore status") == """
+      From bergen to aurora: reports use edition 0
+      {idle}
+
+      From aurora to bergen: the latest edition here is 2
+      {traffic}
+
+      """
+  })
+}
