@@ -72,7 +72,11 @@ fn receive_acknowledgment(dir: Path, edit office: Office, edition: Stamp) -> Tex
 }
 
 fn receive_report(dir: Path, edit office: Office, report: Report) -> Text {
-  text = office.receiver.receive(report) else return "report {report.serial} has arrived before"
+  text = office.receiver.receive(report) else {
+    folder.save(dir, office)  // The run that recorded it may have failed before that was durable.
+    return "report {report.serial} has arrived before"
+  }
+
   name = folder.deliver(dir, report.serial, text)
   folder.save(dir, office)
   "report {report.serial} in edition {report.edition.number}, {byte_count(text.size)}: read {name}"

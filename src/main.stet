@@ -5,6 +5,31 @@ import ./commands
 import ./folder
 import ./refusal { Refusal }
 
+// The other office only hears of an edition, in a proposal or an acknowledgment, once it's saved.
+claim before folder.post(_, _, sent) {
+  match sent {
+    :proposal(proposal) =>
+      last folder.save(_, saved) returned _ and saved.sender.book.has(proposal.edition)
+    :acknowledgment(edition) =>
+      last folder.save(_, saved) returned _ and saved.receiver.book.has(edition)
+    :report(_) => true
+  }
+}
+
+// No report is sent in any edition but the acknowledged one.
+claim before folder.post(_, office, sent) {
+  if sent is :report(report) { report.edition.number == office.sender.acknowledged }
+}
+
+claim never uses files except [
+  files.read,
+  folder.create,
+  folder.lock,
+  folder.save,
+  folder.post,
+  folder.deliver,
+]
+
 // Shortens reports between two offices, with phrases that both have agreed on.
 data Options {
   office: cli.File,  // the folder that this office keeps its state in

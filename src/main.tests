@@ -1,6 +1,7 @@
 // These tests run the real main on a simulated machine, which has both offices' folders.
 import server/scenarios {
-  CommandResult, read_file, read_file_bytes, remove_file, run_command, write_file,
+  CommandResult, check_all_or_nothing, check_concurrent, read_file, read_file_bytes, remove_file,
+  run_command, write_file,
 }
 
 // Runs a command that has to succeed, and returns what it printed.
@@ -211,4 +212,59 @@ test "both offices see the same balance for each phrase" with scenarios {
 
       """
   })
+}
+
+// ## Crashes, and commands that run at the same time
+
+// The ship has a proposal, an acknowledgment and a report from the shore to take in.
+fn prepare_traffic() {
+  _ = output_of(propose_water)
+  _ = output_of("shore receive ship/outbox/proposal-1.pkt")
+  _ = output_of("shore propose pump1 pump2 pump3")
+  _ = output_of("shore encode note")
+}
+
+table Action             | arguments: Str {
+  propose                | "ship propose pump1 pump2 pump3"
+  resend                 | "ship resend 1"
+  encode                 | "ship encode water4"
+  receive_proposal       | "ship receive shore/outbox/proposal-1.pkt"
+  receive_acknowledgment | "ship receive shore/outbox/ack-1.pkt"
+  receive_report         | "ship receive shore/outbox/report-1.pkt"
+  status                 | "ship status"
+}
+
+test "two commands at once act as if one ran after the other" (first: Action, second: Action)
+    with scenarios {
+  with_offices(() => {
+    prepare_traffic()
+    check_concurrent(first.arguments, second.arguments, reads: ["ship status"])
+  })
+}
+
+test "whatever fails, the office is as it was or the command is done" with scenarios {
+  action = each(Action.all)
+  with_offices(() => {
+    prepare_traffic()
+    if action == :propose { _ = output_of(Action.receive_acknowledgment.arguments) }
+
+    // A proposal that's saved and never posted is like one that the link lost. See the next test.
+    ignored_files: List<Text> = if action == :propose { ["ship/outbox/proposal-2.pkt"] } else { [] }
+    check_all_or_nothing(action.arguments, reads: ["ship status"], ignored_files: ignored_files)
+  })
+}
+
+test "a proposal that couldn't be posted is resent" with scenarios {
+  with_offices(() => {
+    write_file("ship/outbox", "a file is in the way")
+    expect run_command(propose_water).exit_code == 2
+    remove_file("ship/outbox")
+    expect output_of("ship resend") == "edition 1, attempt 2: send outbox/proposal-1.pkt\n"
+    _ = output_of("shore receive ship/outbox/proposal-1.pkt")
+    _ = output_of("ship receive shore/outbox/ack-1.pkt")
+  })
+}
+
+test "whatever fails, an office is made whole or not at all" with scenarios {
+  with_offices(() => check_all_or_nothing("boat init --name a --peer b", reads: ["boat status"]))
 }
