@@ -54,16 +54,17 @@ pub fn study(known: [Phrase], reports: [List<u8>]) -> Findings {
 
 // Only literal text is searched, so a phrase is never sent again inside a longer one.
 fn find_candidates(known: [Phrase], reports: [List<u8>]) -> List<Phrase> {
-  var phrases = copy known, seen = Set.of(known)
+  var candidates = List<Phrase>(), seen = Set.of(known), uncovered = literals(known, reports)
   for _ in 0..max_searches {
-    fresh = repeats.pick_phrases(literals(phrases, reports), phrases.size)
-      .filter(phrase => not seen.has(phrase))
+    picked = repeats.pick_phrases(uncovered, known.size + candidates.size)
+    fresh = picked.filter(phrase => not seen.has(phrase))
     if fresh.is_empty() { break }
+    uncovered = literals(fresh, uncovered)
     seen.extend(fresh)
-    phrases.append(fresh)
+    candidates.append(fresh)
   }
 
-  phrases.split_off(known.size)
+  candidates
 }
 
 fn literals(phrases: [Phrase], reports: [List<u8>]) -> List<List<u8>> {

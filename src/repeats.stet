@@ -18,11 +18,13 @@ fn is_in_word(byte: u8) -> Bool { byte.is_letter() or byte.is_digit() }
 
 fn are_joined(byte: u8, next: u8) -> Bool {
   continues_character = 0x80 <= next < 0xc0
-  continues_character or (is_in_word(byte) and is_in_word(next))
+  is_padding = byte == next and byte < 0x80
+  continues_character or is_padding or (is_in_word(byte) and is_in_word(next))
 }
 
-// A word is a run of ASCII letters and digits, or any other single character. Ending phrases at
-// words keeps the first digits of a changing number out of them.
+// A word is a run of ASCII letters and digits, a run of one ASCII character such as a space, or any
+// other single character. Ending phrases at words keeps the first digits of a changing number out
+// of them, and keeps a column's padding with its label.
 fn first_word(text: [u8]) -> [u8] {
   var size = 1
   while size < min(text.size, max_phrase_size) and are_joined(text[size - 1], text[size]) {

@@ -23,6 +23,11 @@ test "a phrase doesn't end inside a character" {
   expect picks(["Καύσιμα: α", "Καύσιμα: β"]) == ["Καύσιμα: "]
 }
 
+test "padding stays with its label" {
+  rows = ["Flour", "Dark rum", "Flour", "Dark rum"].map(label => label.pad_end(40))
+  expect Set.of(picks(rows.map(row => row[..]))) == Set.of(rows)
+}
+
 test "occurrences that overlap count once" {
   expect picks(["ab ab ab"]).is_empty()
   expect free_occurrences([4, 0, 2, 6], 3, List.filled(10, false)) == [0, 4]

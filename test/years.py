@@ -1,0 +1,50 @@
+#!/usr/bin/env python3
+"""Learns from five years of daily reports, and then sends new ones with the built program."""
+import os
+import random
+import subprocess
+from pathlib import Path
+
+rng = random.Random(1)
+ITEMS = [f"{kind} {item}" for kind in ("Fresh", "Frozen", "Dried", "Tinned", "Organic")
+         for item in ("apricots", "beef", "cod", "dates", "figs", "lentils", "peas", "tomatoes")]
+ADVICE = ["resupply is requested at the next port", "stock is sufficient for the voyage"]
+
+
+def report(day):
+    rows = [f"{item:<24}{rng.randrange(9000):>6} kg remaining; {rng.choice(ADVICE)}\n"
+            for item in rng.sample(ITEMS, 25)]
+    return f"DAILY SUPPLY REPORT {day}\n{'-' * 60}\n{''.join(rows)}".encode()
+
+
+def run(*arguments, stdin=b""):
+    command = [os.environ["PROGRAM"], *map(str, arguments)]
+    return subprocess.run(command, input=stdin, stdout=subprocess.PIPE, check=True).stdout
+
+
+past = [Path(f"day{day}") for day in range(5 * 365)]
+for day, path in enumerate(past):
+    path.write_bytes(report(day))
+
+run("ship", "init", "--name", "aurora", "--peer", "bergen")
+run("shore", "init", "--name", "bergen", "--peer", "aurora")
+run("ship", "propose", *past)
+run("shore", "receive", "ship/outbox/proposal-1.pkt")
+run("ship", "receive", "shore/outbox/ack-1.pkt")
+
+# Each text, and the most bytes that its packet may take.
+usual = report(9000)
+long = b"".join(report(day) for day in range(10_000))
+noise = rng.randbytes(1_000_000)
+cases = [(usual, len(usual) // 8), (long, len(long) // 8), (noise, len(noise) + 20), (b"", 11)]
+for serial, (text, limit) in enumerate(cases, 1):
+    run("ship", "encode", "-", stdin=text)
+    packet = Path(f"ship/outbox/report-{serial}.pkt")
+    assert packet.stat().st_size <= limit, (serial, packet.stat().st_size, limit)
+    run("shore", "receive", packet)
+    assert Path(f"shore/inbox/report-{serial}.txt").read_bytes() == text, serial
+
+# The ship's first section and the shore's second describe the same traffic.
+sent = run("ship", "status").split(b"\n\n")[0].splitlines()[1:]
+received = run("shore", "status").split(b"\n\n")[1].splitlines()[1:]
+assert sent == received and len(sent) > len(ITEMS)
