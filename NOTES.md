@@ -19,3 +19,21 @@
    nothing.
 6. The ledger never says that phrases saved more than they did, and a packet that arrives twice
    counts once.
+
+## Other rules
+- Editions only add phrases. None is retired, and a proposal can't be withdrawn.
+- Only one edition waits for its acknowledgment at a time, and `propose` is refused until it comes.
+- `propose` studies just the files that it's given, and a file that's named twice counts once.
+  Finding nothing worth proposing isn't a failure.
+- A phrase has at most 255 bytes. Longer boilerplate becomes several phrases.
+- A use of a phrase saves its text, less its number and the header of any literal that follows.
+- A phrase's cost in `status` is its entry times the number of attempts to send it, lost ones
+  included. It's repaid once it has saved at least that. Copies that are carried again by hand, and
+  acknowledgments, aren't in the ledger.
+- A packet adds about 12 bytes, so a report with no known phrases comes out a little longer.
+- A report is a duplicate if its serial number and its text have both arrived before. One that
+  shares only its number with a file that's still in the tray is named like report-7-2.txt.
+- If `encode` or `receive` is interrupted, the report may be in its tray and not yet in the ledger.
+  Running the same command next finishes the work, under the same number.
+- If `propose` is interrupted after it has saved the edition, `resend` posts it, and the attempt
+  that never left is charged too.
