@@ -85,7 +85,6 @@ fn paying(added: [Phrase], known_count: Size, tally: Tally) -> List<Phrase> {
 
   var kept = List<(Int, Phrase)>()
   for at, phrase in added {
-    invariant kept.size <= at
     invariant if kept.size == at { each_pays(added[..at], known_count, tally) }
 
     account = tally.account(known_count + at)

@@ -161,11 +161,7 @@ pub spec fn phrase_bytes(phrase: Phrase) -> List<u8> { leb128.encoding(phrase.si
 fn put_phrases(edit out: List<u8>, phrases: [Phrase]) {
   claim out == old out + phrases.flat_map(phrase_bytes)
 
-  for at, phrase in phrases {
-    invariant out == old out + phrases[..at].flat_map(phrase_bytes)
-
-    cursor.put_length_prefixed(edit out, phrase)
-  }
+  for phrase in phrases { cursor.put_length_prefixed(edit out, phrase) }
 }
 
 fn read_phrase(edit input: cursor.Cursor) -> Phrase {

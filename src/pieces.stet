@@ -40,9 +40,7 @@ pub fn expand(pieces: [Piece], phrases: [Phrase]) -> List<u8>? {
   claim if result is some(text) { spells(pieces, phrases, text) }
 
   var text = List<u8>()
-  for at, piece in pieces {
-    invariant spells(pieces[..at], phrases, text)
-
+  for piece in pieces {
     match piece {
       :literal(literal) => text.extend(literal)
       :phrase(number) => text.extend(try phrases.get(number))
@@ -83,9 +81,7 @@ pub spec fn piece_bytes(piece: Piece) -> List<u8> {
 pub fn put_all(edit out: List<u8>, pieces: [Piece]) {
   claim out == old out + pieces.flat_map(piece_bytes)
 
-  for at, piece in pieces {
-    invariant out == old out + pieces[..at].flat_map(piece_bytes)
-
+  for piece in pieces {
     match piece {
       :literal(text) => {
         leb128.put(edit out, u64(2 * text.size + 1))
