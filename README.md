@@ -59,8 +59,8 @@ Studying a year of daily reports (1 MB) takes about a second, and 27 MB takes ab
 - A report's packet decodes to exactly the bytes that were encoded, at any office that holds the
   sender's acknowledged editions, however many more it has accepted since. This rests on a check at
   run time that each phrase the search finds really matches the text.
-- Proposing, receiving and encoding never change or drop an edition. A proposal or an
-  acknowledgment is only posted after the state that holds its edition has been saved.
+- No command changes or drops an edition that it has loaded. A proposal or an acknowledgment is
+  only posted after the state that holds its edition has been saved.
 - Each proposed phrase's estimated saving on the past reports is more than its bytes in the
   proposal, and the whole edition's is more than the proposal and its acknowledgment. Every run
   measures this and drops what falls short. The measuring itself is only tested.

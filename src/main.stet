@@ -3,7 +3,9 @@ import cli
 import io
 import ./commands
 import ./folder
+import ./packet
 import ./refusal { Refusal }
+import ./sender
 
 // The other office only hears of an edition, in a proposal or an acknowledgment, once it's saved.
 claim before folder.post(_, _, sent) {
@@ -19,6 +21,18 @@ claim before folder.post(_, _, sent) {
 // No report is sent in any edition but the acknowledged one.
 claim before folder.post(_, office, sent) {
   if sent is :report(report) { report.edition.number == office.sender.acknowledged }
+}
+
+// An edition only counts as acknowledged because of a packet that says so.
+claim before sender.Sender.acknowledge(_, edition) {
+  last packet.decode(_, _) returned some(:acknowledgment(heard)) and heard == edition
+}
+
+// No command changes or drops an edition that's saved.
+claim before folder.save(_, now) {
+  last folder.load(_) returned was
+    and now.sender.book.additions.starts_with(was.sender.book.additions)
+    and now.receiver.book.additions.starts_with(was.receiver.book.additions)
 }
 
 claim never uses files except [
