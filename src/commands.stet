@@ -22,8 +22,9 @@ pub fn propose(dir: Path, reports: [List<u8>]) -> Text {
     else return "no new edition would pay for itself on these reports"
   folder.save(dir, office)
   name = folder.post(dir, office, :proposal(offer.proposal))
-  summary = "edition {offer.proposal.edition.number} would have saved {byte_count(offer.saved)}, and costs {offer.cost.with_commas()}"
-  "{display.offer(offer, known_count)}{summary}: send {name}"
+  display.offer(offer, known_count)
+    + "edition {offer.proposal.edition.number} would have saved {byte_count(offer.saved)}, "
+    + "and costs {offer.cost.with_commas()}: send {name}"
 }
 
 // With no edition, it resends the one that's waiting for its acknowledgment.

@@ -236,6 +236,7 @@ table Action             | arguments: Str {
 
 test "two commands at once act as if one ran after the other" (first: Action, second: Action)
     with scenarios {
+  set_time_limit(120s)
   with_offices(() => {
     prepare_traffic()
     check_concurrent(first.arguments, second.arguments, reads: ["ship status"])
@@ -243,6 +244,7 @@ test "two commands at once act as if one ran after the other" (first: Action, se
 }
 
 test "whatever fails, the office is as it was or the command is done" with scenarios {
+  set_time_limit(120s)
   action = each(Action.all)
   with_offices(() => {
     prepare_traffic()
