@@ -30,6 +30,7 @@
 - A phrase's cost in `status` is its entry times the number of attempts to send it, lost ones
   included. It's repaid once it has saved at least that. Copies that are carried again by hand, and
   acknowledgments, aren't in the ledger.
+- Attempts count from 1. A proposal with attempt 0 is refused as damaged, whatever its checksum.
 - A packet adds about 12 bytes, so a report with no known phrases comes out a little longer.
 - A report is a duplicate if its serial number and its text have both arrived before. One that
   shares only its number with a file that's still in the tray is named like report-7-2.txt.

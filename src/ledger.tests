@@ -1,9 +1,9 @@
-import ./packet { Stamp }
+import ./packet { Attempt, Stamp }
 
 const edition = Stamp { number: 1, fingerprint: 0 }
 const flour: Phrase = "Flour ".bytes
 
-fn attempt(number: u32) -> Proposal { Proposal { edition, attempt: number, phrases: [flour] } }
+fn attempt(number: Attempt) -> Proposal { Proposal { edition, attempt: number, phrases: [flour] } }
 
 fn Ledger.order_flour(edit self) {
   report = Report { edition, serial: @report_count + 1, pieces: [:phrase(0), :literal("4".bytes)] }

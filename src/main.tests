@@ -1,4 +1,5 @@
 // These tests run the real main on a simulated machine, which has both offices' folders.
+import crc
 import server/scenarios {
   CommandResult, check_all_or_nothing, check_concurrent, read_file, read_file_bytes, remove_file,
   run_command, write_file,
@@ -14,6 +15,8 @@ fn output_of(arguments: Str) -> Text {
 fn complaint(exit_code: Int, message: Str) -> CommandResult {
   CommandResult { exit_code, stderr: "phrasebook: {message}\n" }
 }
+
+const unreadable = "the packet is damaged, or isn't from this office's peer to this office"
 
 fn contents(path: Str) -> List<u8> { read_file_bytes(path) else panic("{path} is missing") }
 
@@ -59,7 +62,6 @@ test "a bad packet changes nothing, and doesn't hold up the next" with scenarios
   with_offices(() => {
     _ = output_of("ship encode note")
     write_file("cut", contents("ship/outbox/report-1.pkt")[..20])
-    unreadable = "the packet is damaged, or isn't from this office's peer to this office"
     before = contents("shore/state")
     expect run_command("shore receive cut") == complaint(1, "cut: {unreadable}")
     expect run_command("ship decode ship/outbox/report-1.pkt") == complaint(1, unreadable)
@@ -151,6 +153,23 @@ test "a lost proposal is resent, and no other is made meanwhile" with scenarios 
       == complaint(1, "edition 1 isn't acknowledged yet. If it was lost, use resend")
     expect output_of("ship resend") == "edition 1, attempt 2: send outbox/proposal-1.pkt\n"
     _ = output_of("shore receive ship/outbox/proposal-1.pkt")
+  })
+}
+
+test "a proposal that says that it was never sent is refused" with scenarios {
+  with_offices(() => {
+    _ = output_of(propose_water)
+    var free = contents("ship/outbox/proposal-1.pkt")
+    free.truncate(free.size - 4)
+    expect free[6] == 1  // The attempt follows the kind and the stamp.
+    free[6] = 0
+    free.put_be32(crc.crc32(packet.Route.between("aurora", "bergen").seed, free))
+    write_file("free", free)
+
+    before = contents("shore/state")
+    expect run_command("shore receive free") == complaint(1, "free: {unreadable}")
+    expect contents("shore/state") == before
+    expect read_file_bytes("shore/outbox/ack-1.pkt") is none
   })
 }
 

@@ -14,9 +14,12 @@ import ./pieces { Malformed, Phrase, Piece }
 // as after an office has been restored from a backup.
 pub data Stamp { number: Size, fingerprint: u32 }
 
-// `phrases` are those that the edition adds. `attempt` counts the times that it has been sent, so
-// that the other office knows the cost of the copies that were lost.
-pub data Proposal { edition: Stamp, attempt: u32, phrases: List<Phrase> }
+// Counts the times that a proposal has been sent, including this one, so that the other office
+// knows the cost of the copies that were lost.
+pub type Attempt = u32 where it >= 1
+
+// `phrases` are those that the edition adds.
+pub data Proposal { edition: Stamp, attempt: Attempt, phrases: List<Phrase> }
 
 // The serial number tells a packet that arrives twice from two reports that say the same.
 pub data Report { edition: Stamp, serial: Size, pieces: List<Piece> }
@@ -118,7 +121,7 @@ fn read_packet(bytes: [u8]) -> Packet {
   edition = read_stamp(edit input)
   match kind {
     'P' => {
-      attempt = u32.of(input.varint()) else fail Malformed {}
+      attempt = Attempt.of(input.varint()) else fail Malformed {}
       :proposal(Proposal { edition, attempt, phrases: read_phrases(input.rest) })
     }
     'A' if input.is_at_end() => :acknowledgment(edition)

@@ -58,11 +58,13 @@ test "a packet is refused on any other route" {
 
 test "a right checksum doesn't excuse malformed contents" {
   digits = each(
-    "",                    // nothing
-    "58020a0b0c0d",        // an unknown kind
-    "41020a0b0c0d00",      // an acknowledgment with a body
-    "50020a0b0c0d0100",    // an empty phrase
-    "52020a0b0c0d070578",  // a literal that's cut short
+    "",                            // nothing
+    "58020a0b0c0d",                // an unknown kind
+    "41020a0b0c0d00",              // an acknowledgment with a body
+    "50020a0b0c0d0100",            // an empty phrase
+    "50020a0b0c0d000161",          // attempt 0
+    "50020a0b0c0d80808080100161",  // attempt 2^32, which would wrap to 0
+    "52020a0b0c0d070578",          // a literal that's cut short
   )
   contents = codec.from_hex(digits) else panic("the sample is hex")
   expect decode(with_checksum(contents), route) is none
