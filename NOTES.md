@@ -28,8 +28,9 @@
 - A phrase has at most 255 bytes. Longer boilerplate becomes several phrases.
 - A use of a phrase saves its text, less its number and the header of any literal that follows.
 - A phrase's cost in `status` is its entry times the number of attempts to send it, lost ones
-  included. It's repaid once it has saved at least that. Copies that are carried again by hand, and
-  acknowledgments, aren't in the ledger.
+  included. The receiver only knows of those up to the latest that has arrived. It's repaid once it
+  has saved at least that. Copies that are carried again by hand, and acknowledgments, aren't in the
+  ledger.
 - Attempts count from 1. A proposal with attempt 0 is refused as damaged, whatever its checksum.
 - A packet adds about 12 bytes, so a report with no known phrases comes out a little longer.
 - A report is a duplicate if its serial number and its text have both arrived before. One that

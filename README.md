@@ -46,6 +46,7 @@ packet or a request is refused, and 2 for trouble with the command line or a fil
 |-|-|
 | A report is lost or damaged | Carry the same packet again. Encoding it again makes a new report. |
 | A proposal or its acknowledgment is lost | Run `phrasebook ship resend`. Until it's acknowledged, reports use the edition before. |
+| The ship shows a higher cost for edition 1's phrases than the shore does | The last resend was lost, and an earlier attempt was acknowledged. No harm is done. `phrasebook ship resend 1` makes them agree, at the cost of one more attempt. |
 | The shore says that edition 1 is missing | Run `phrasebook ship resend 1`, and then receive the report again. |
 | The offices' editions differ, as after the sender is restored from an old backup | Reports still work in the last edition that they share. To learn more phrases, make new folders at both ends, and keep the old ones for late reports. |
 
@@ -69,8 +70,10 @@ Studying a year of daily reports (1 MB) takes about a second, and 27 MB takes ab
 
 - The mix of phrases and literals is the cheapest (against a slow search), and useful phrases are
   found.
-- Over a link that loses, repeats and reorders packets, the offices end up with the same editions
-  and the same ledger, and no report is delivered twice.
+- Over a link that repeats and reorders packets, and loses some for good, no report is delivered
+  twice. The sender's ledger has every report and proposal that it sent. The receiver's has the
+  reports that arrived, and each edition's attempts up to the latest that arrived. So the ledgers
+  differ while a report or an edition's last attempt is missing, and are the same once it arrives.
 - Damaged and misaddressed packets, and those from another dictionary, are refused. This relies on
   32-bit checksums and fingerprints.
 - Phrases aren't credited with more bytes than they spared the link.

@@ -1,5 +1,6 @@
-// What the traffic in one direction has cost and saved. The sender and the receiver each keep one,
-// and the two agree once everything has arrived.
+// What the traffic in one direction has cost and saved. The sender and the receiver each keep one.
+// The sender's has all that it sent, and the receiver's only what it has heard of, so the two agree
+// once everything has arrived.
 import bytes { Bytes }
 import ./packet { Packet, Proposal, Report }
 import ./pieces { Phrase }
@@ -24,7 +25,8 @@ pub fn Ledger.times_sent(self, edition: Size) -> u32 { @attempts.get(edition) el
 pub fn Ledger.add_proposal(edit self, proposal: Proposal) {
   charged = @times_sent(proposal.edition.number)
   if proposal.attempt <= charged { return }
-  @proposal_bytes += Int(proposal.attempt - charged) * Packet.proposal(proposal).size()
+  @proposal_bytes += proposal.size_of_attempts(proposal.attempt)
+    - proposal.size_of_attempts(charged)
   @attempts[proposal.edition.number] = proposal.attempt
 }
 

@@ -1,4 +1,5 @@
 // A sender and a receiver, joined by a link that loses, repeats and reorders their packets.
+import ./ledger { Balance, Ledger }
 import ./packet { Packet }
 import ./samples { repair_report, supply_report }
 
@@ -16,21 +17,30 @@ fn Topic.report(self, day: Int) -> List<u8> {
 
 // Every packet stays on the link, so it can arrive any number of times, or never. `deliver` counts
 // back from the newest.
-type Step = propose(Topic) | resend | report(Topic) | deliver(u8) | deliver_newest
+type Step = propose(Topic) | resend | resend_first | report(Topic) | deliver(u8) | deliver_newest
+
+// What the ship did with a report: its text, and what its ledger gained, by phrase number.
+data Sent { text: List<u8>, uses: List<Int>, saved: List<Int> }
 
 type World {
   ship: Sender = Sender(),
   shore: Receiver = Receiver(),
   packets: List<List<u8>> = [],
-  texts: List<List<u8>> = [],  // by serial number, from 1
+  arrived: Set<Size> = Set(),  // positions in `packets`
+  reports: List<Sent> = [],    // by serial number, from 1
   delivered: Set<Size> = Set(),
   heard: Set<Size> = Set.of([Size(0)]),  // the editions whose acknowledgments have reached the ship
 }
 
 fn World.post(edit self, sent: Packet) { @packets.push(packet.encode(sent, route)) }
 
+fn World.packet(self, at: Size) -> Packet {
+  packet.decode(@packets[at], route) else panic("this link damages nothing")
+}
+
 fn World.deliver(edit self, at: Size) {
-  match packet.decode(@packets[at], route) else panic("this link damages nothing") {
+  @arrived.add(at)
+  match @packet(at) {
     :proposal(proposal) => @post(:acknowledgment(@shore.accept(proposal)))
     :acknowledgment(edition) => {
       @ship.acknowledge(edition)
@@ -39,10 +49,74 @@ fn World.deliver(edit self, at: Size) {
     :report(report) => {
       delivery = @shore.receive(report)
       expect (delivery is none) == @delivered.has(report.serial)
-      expect @shore.decode(report) == @texts[report.serial - 1]
+      expect @shore.decode(report) == @reports[report.serial - 1].text
       @delivered.add(report.serial)
     }
   }
+}
+
+fn World.send_report(edit self, text: [u8]) {
+  before = @balances(@ship.ledger)
+  report = @ship.encode(text)
+  expect report.edition.number == @heard.keys().max()
+  after = @balances(@ship.ledger)
+  uses = List.filled_by(after.size, number => after[number].uses - before[number].uses)
+  saved = List.filled_by(after.size, number => after[number].saved - before[number].saved)
+  @reports.push(Sent { text, uses, saved })
+  @post(:report(report))
+}
+
+// What `status` would show for each of the ship's phrases.
+fn World.balances(self, ledger: Ledger) -> List<Balance> {
+  var balances = List<Balance>()
+  for at, added in @ship.book.additions {
+    for phrase in added { balances.push(ledger.balance(balances.size, phrase, at + 1)) }
+  }
+
+  balances
+}
+
+// Expects a ledger to hold exactly the packets that are known, going by their bytes on the link.
+// Knowing of one attempt at a proposal means knowing of those before it.
+fn World.expect_ledger(self, ledger: Ledger, is_known: fn(Size) -> Bool) {
+  var reports = List<Sent>(), report_bytes = 0, proposal_bytes = 0, copies = Map<Size, Int>()
+  for at, bytes in reverse @packets {
+    match @packet(at) {
+      :proposal(proposal) => if is_known(at) or copies.has(proposal.edition.number) {
+        copies.increment(proposal.edition.number)
+        proposal_bytes += bytes.size
+      }
+      :acknowledgment(_) => {}
+      :report(report) => if is_known(at) {
+        reports.push(@reports[report.serial - 1])
+        report_bytes += bytes.size
+      }
+    }
+  }
+
+  var balances = List<Balance>()
+  for at, added in @ship.book.additions {
+    for phrase in added {
+      number = balances.size
+      uses = reports.sum(sent => sent.uses.get(number) else 0)
+      saved = reports.sum(sent => sent.saved.get(number) else 0)
+      balances.push(Balance { uses, saved, cost: (1 + phrase.size) * (copies.get(at + 1) else 0) })
+    }
+  }
+
+  expect ledger.report_count == reports.size
+  expect ledger.text_bytes == reports.sum(sent => sent.text.size)
+  expect (ledger.report_bytes, ledger.proposal_bytes) == (report_bytes, proposal_bytes)
+  expect @balances(ledger) == balances
+}
+
+// This holds at every moment, so it holds if no other packet ever arrives.
+fn World.expect_in_step(self) {
+  expect @ship.book.additions.starts_with(@shore.book.additions)
+  expect @ship.book.latest() - 1 <= @ship.acknowledged <= @shore.book.latest()
+  expect arrives_intact(@ship, @shore, route, supply_report(0))
+  @expect_ledger(@ship.ledger, _ => true)
+  @expect_ledger(@shore.ledger, at => @arrived.has(at))
 }
 
 fn World.take_step(edit self, step: Step) {
@@ -52,13 +126,8 @@ fn World.take_step(edit self, step: Step) {
       if @ship.propose(past) is some(offer) { @post(:proposal(offer.proposal)) }
     }
     :resend => if @ship.pending() is some(edition) { @post(:proposal(@ship.resend(edition))) }
-    :report(topic) => {
-      text = topic.report(@texts.size)
-      report = @ship.encode(text)
-      expect report.edition.number == @heard.keys().max()
-      @texts.push(text)
-      @post(:report(report))
-    }
+    :resend_first => if @ship.book.latest() > 0 { @post(:proposal(@ship.resend(1))) }
+    :report(topic) => @send_report(topic.report(@reports.size))
     :deliver(age) => if Int(age) < @packets.size { @deliver(@packets.size - 1 - age) }
     :deliver_newest => if not @packets.is_empty() { @deliver(@packets.size - 1) }
   }
@@ -68,20 +137,52 @@ fn play(steps: [Step]) -> World {
   var world = World {}
   for step in steps {
     world.take_step(step)
-    expect arrives_intact(world.ship, world.shore, route, supply_report(0))
+    world.expect_in_step()
   }
 
-  for at in reverse 0..world.packets.size { world.deliver(at) }
-  expect world.delivered.size == world.texts.size
-  expect world.shore.book == world.ship.book
-  expect world.shore.ledger == world.ship.ledger
   world
 }
 
-test "whatever the link does, reports arrive intact and the ledgers end up equal" (
+fn World.deliver_everything(edit self) {
+  for at in reverse 0..@packets.size { @deliver(at) }
+  expect @delivered.size == @reports.size
+  expect @shore.book == @ship.book
+  expect @shore.ledger == @ship.ledger
+}
+
+test "whatever the link does, each ledger has what its office knows, until all has arrived" (
   steps: List<Step>,
 ) {
-  _ = play(steps)
+  var world = play(steps)
+  world.deliver_everything()
+}
+
+// Generated steps seldom get an edition acknowledged, so this tries every short run.
+fn World.explore(self, depth: Int) {
+  @expect_in_step()
+  if depth == 0 { return }
+  deliveries = List.filled_by(@packets.size, age => Step.deliver(u8(age)))
+  for step in deliveries + [:resend_first, :report(:waste)] {
+    var next = copy self
+    next.take_step(step)
+    next.explore(depth - 1)
+  }
+}
+
+test "every way to lose, repeat and reorder a few packets" { play([:propose(:waste)]).explore(5) }
+
+test "a resend that never arrives is only charged by the ship, until another one does" {
+  var world = play([:propose(:waste), :deliver_newest, :resend, :deliver(1)])
+  expect world.ship.pending() is none
+  expect (world.ship.ledger.times_sent(1), world.shore.ledger.times_sent(1)) == (2, 1)
+
+  for step in [Step.resend_first, :deliver_newest] { world.take_step(step) }
+  expect world.shore.ledger == world.ship.ledger
+}
+
+test "lost attempts are charged at their own size, though the last one's number is longer" {
+  world = play([Step.propose(:waste)] + List.filled(129, Step.resend) + [:deliver_newest])
+  expect world.shore.ledger == world.ship.ledger
 }
 
 test "reports from four editions arrive last, in reverse order" {
@@ -97,5 +198,7 @@ test "reports from four editions arrive last, in reverse order" {
     ]
   }
 
-  expect play(steps).ship.acknowledged == 3
+  var world = play(steps)
+  world.deliver_everything()
+  expect world.ship.acknowledged == 3
 }

@@ -63,6 +63,13 @@ pub proof fn reads_back(packet: Packet, route: Route) {
 // A packet's size doesn't depend on its route.
 pub fn Packet.size(self) -> Size { encode(self, Route { seed: 0 }).size }
 
+// The bytes that the first `count` attempts take together. A number takes a byte more for each of
+// the limits that it's above.
+pub fn Proposal.size_of_attempts(self, count: u32) -> Int {
+  first = Packet.proposal(Proposal { ..self, attempt: 1 }).size()
+  first * count + [0x7f, 0x3fff, 0x1f_ffff, 0xfff_ffff].sum(limit => max(Int(count) - limit, 0))
+}
+
 // The bytes that a phrase adds to a proposal.
 pub fn entry_size(phrase: Phrase) -> Int { pieces.varint_size(phrase.size) + phrase.size }
 

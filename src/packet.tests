@@ -35,6 +35,14 @@ test "a phrase adds its entry size to a proposal" {
     == Packet.proposal(empty).size() + entry_size(phrase)
 }
 
+test "each attempt adds its own packet's size to those before it" {
+  attempt = Attempt(each(0, 0x7f, 0x3fff, 0x1f_ffff, 0xfff_ffff, 0xffff_fffd) + each(1, 2))
+  proposal = Proposal { edition: stamp, attempt, phrases: ["ab".bytes] }
+  expect proposal.size_of_attempts(0) == 0
+  expect proposal.size_of_attempts(attempt) - proposal.size_of_attempts(attempt - 1)
+    == encode(:proposal(proposal), route).size
+}
+
 test "a packet with any bit flipped, or cut short anywhere, is refused" {
   for packet in samples() {
     sent = encode(packet, route)
