@@ -3,16 +3,17 @@ import ./packet
 import ./pieces { Phrase }
 import ./repeats
 import ./savings { Tally }
-import ./splitter { Splitter }
+import ./splitter
+import ./trie { Trie }
 
 // A search leaves scraps between its picks, which may repeat in turn. They soon run out.
 const max_searches = 6
 
 // What each phrase would have saved on these reports, with `added` numbered after `known`.
 pub fn estimate(known: [Phrase], added: [Phrase], reports: [List<u8>]) -> Tally {
-  index = Splitter(known + added)
+  index = Trie(known + added)
   var tally = Tally()
-  for report in reports { tally.add(index.split(report), index.phrases) }
+  for report in reports { tally.add(splitter.split(index, report), index.phrases) }
   tally
 }
 
@@ -22,8 +23,8 @@ pub fn saving(known: [Phrase], added: [Phrase], reports: [List<u8>]) -> Int {
 }
 
 fn encoded_size(phrases: [Phrase], reports: [List<u8>]) -> Int {
-  index = Splitter(phrases)
-  reports.sum(report => index.split(report).sum(piece => piece.size()))
+  index = Trie(phrases)
+  reports.sum(report => splitter.split(index, report).sum(piece => piece.size()))
 }
 
 // Whether each of `added`, numbered after the `known` phrases, saves more than it costs to send.
@@ -68,10 +69,10 @@ fn find_candidates(known: [Phrase], reports: [List<u8>]) -> List<Phrase> {
 }
 
 fn literals(phrases: [Phrase], reports: [List<u8>]) -> List<List<u8>> {
-  index = Splitter(phrases)
+  index = Trie(phrases)
   var found = List<List<u8>>()
   for report in reports {
-    for piece in index.split(report) {
+    for piece in splitter.split(index, report) {
       if piece is :literal(text) { found.push(text) }
     }
   }

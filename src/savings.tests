@@ -1,4 +1,5 @@
-import ./splitter { Splitter }
+import ./splitter
+import ./trie { Trie }
 
 const phrases: List<Phrase> = ["Flour ".bytes, " kg".bytes, "kg Fl".bytes]
 
@@ -27,14 +28,14 @@ table Chunk | text: Str {
 
 fn sent_size(dictionary: [Phrase], text: [u8]) -> Int {
   var out = List<u8>()
-  pieces.put_all(edit out, Splitter(dictionary).split(text))
+  pieces.put_all(edit out, splitter.split(Trie(dictionary), text))
   out.size
 }
 
 test "phrases are never credited with more than the link was spared" (chunks: List<Chunk>) {
   text = chunks.map(chunk => chunk.text).join("")
   var tally = Tally()
-  tally.add(Splitter(phrases).split(text), phrases)
+  tally.add(splitter.split(Trie(phrases), text), phrases)
   credited = tally.accounts.values().sum(account => account.saved)
   spared = sent_size([], text) - sent_size(phrases, text)
 

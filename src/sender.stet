@@ -9,7 +9,8 @@ import ./packet { Packet, Proposal, Report, Stamp }
 import ./pieces
 import ./refusal { Refusal }
 import ./savings { Tally }
-import ./splitter { Splitter }
+import ./splitter
+import ./trie { Trie }
 
 pub type Sender {
   pub readonly book: Book = Book(),
@@ -114,11 +115,11 @@ pub fn Sender.encode(edit self, text: [u8]) -> Report {
   claim pieces.spells(result.pieces, @book.phrases(@acknowledged), text)
   claim @book.additions == old @book.additions
 
-  index = Splitter(@book.phrases(@acknowledged))
+  index = Trie(@book.phrases(@acknowledged))
   report = Report {
     edition: @book.stamp(@acknowledged),
     serial: @ledger.report_count + 1,
-    pieces: index.split(text),
+    pieces: splitter.split(index, text),
   }
 
   @ledger.add_report(report, text.size, index.phrases)

@@ -1,10 +1,10 @@
-fn splitter_of(phrases: [Str]) -> Splitter {
-  Splitter.new(phrases.map(phrase => Phrase(copy phrase.bytes)))
-}
+import ./pieces { Phrase }
 
-fn sent_size(split: [Piece]) -> Int {
+fn trie_of(phrases: [Str]) -> Trie { Trie(phrases.map(phrase => Phrase(copy phrase.bytes))) }
+
+fn sent_size(found: [Piece]) -> Int {
   var out = List<u8>()
-  pieces.put_all(edit out, split)
+  pieces.put_all(edit out, found)
   out.size
 }
 
@@ -29,14 +29,14 @@ fn least_size(phrases: [Phrase], text: [u8]) -> Int {
 }
 
 test "phrases and literals are mixed" {
-  expect splitter_of(["Flour ", " kg"]).split("Flour 40 kg")
+  expect split(trie_of(["Flour ", " kg"]), "Flour 40 kg")
     == [:phrase(0), :literal("40".bytes), :phrase(1)]
-  expect splitter_of(["Flour "]).split("").is_empty()
-  expect splitter_of([]).split("Flour") == [:literal("Flour".bytes)]
+  expect split(trie_of(["Flour "]), "").is_empty()
+  expect split(trie_of([]), "Flour") == [:literal("Flour".bytes)]
 }
 
 test "the longest match isn't always the cheapest" {
-  expect splitter_of(["main eng", "main ", "engine room"]).split("main engine room")
+  expect split(trie_of(["main eng", "main ", "engine room"]), "main engine room")
     == [:phrase(1), :phrase(2)]
 }
 
@@ -59,7 +59,7 @@ test "no split is cheaper" (unused: Unused, dictionary: List<Chunks>, sentence: 
   phrases = List.filled_by(unused, n => Phrase(copy "unused {n}".bytes))
     + dictionary.map(chunks => Phrase(joined(chunks)))
   text = joined(sentence)
-  split = Splitter.new(phrases).split(text)
-  expect pieces.expand(split, phrases) == text
-  expect sent_size(split) == least_size(phrases, text)
+  found = split(Trie(phrases), text)
+  expect pieces.expand(found, phrases) == text
+  expect sent_size(found) == least_size(phrases, text)
 }
