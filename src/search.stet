@@ -62,3 +62,91 @@ fn Search.place(self, at: Size, without: Size?) -> Place {
 
   Place { cost, farther }
 }
+
+// ## Leaving a phrase out
+
+// The fewest bytes that a text can take, and how many more it needs without each phrase.
+pub type Sizes { least: Int, growth: Map<Size, Int> }
+
+// The other phrases keep their numbers.
+pub fn Sizes.without(self, number: Size) -> Int { @least + (@growth.get(number) else 0) }
+
+// Searching the whole text again for each phrase would take thousands of times as long. But leaving
+// one out only changes the search from where it's the cheapest step, and usually not for long.
+pub fn sizes(trie: Trie, text: [u8]) -> Sizes {
+  var search = Search(trie, text), growth = Map<Size, Int>(), was = List<Place>()
+  overhangs = search.overhangs()
+  for number, positions in search.positions_by_phrase() {
+    var searched = text.size, total = 0
+    for position in positions {
+      if position >= searched { continue }
+      total += search.detour(number, position, overhangs, edit was)
+      searched = position + 1 - was.size
+    }
+
+    growth[number] = total
+  }
+
+  Sizes { least: search.places[0].cost, growth }
+}
+
+// Where each phrase is the cheapest step, last first.
+fn Search.positions_by_phrase(self) -> Map<Size, List<Size>> {
+  var positions = Map<Size, List<Size>>()
+  for at in reverse 0..@matches.size {
+    if @matches[at] is not none and @step(at) is :phrase(number) {
+      positions.get_or_insert(number, []).push(at)
+    }
+  }
+
+  positions
+}
+
+// For each position, how far past it a phrase that starts before it can end.
+fn Search.overhangs(self) -> List<u8> {
+  var overhangs = List.filled(@matches.size, u8(0)), reach = 0
+  for at, found in @matches {
+    overhangs[at] = u8(max(reach - at, 0))
+    if found is some(number) { reach = max(reach, at + @trie.phrases[number].size) }
+  }
+
+  overhangs
+}
+
+// Searches back from `start` without a phrase, until every place that an earlier step could lead to
+// has grown by the same amount, which it returns. From there on, the search would only repeat the
+// first one. It puts the places back, and leaves those that it went over in `was`, last first.
+fn Search.detour(
+  edit self,
+  without: Size,
+  start: Size,
+  overhangs: [u8],
+  edit was: List<Place>,
+) -> Int {
+  was.clear()
+  var growth = 0, even_to = @matches.size  // All the places from `at` to there have that growth.
+  for at in reverse 0..=start {
+    place = @place(at, without)
+    if place.cost - @places[at].cost != growth {
+      (growth, even_to) = (place.cost - @places[at].cost, at)
+    }
+
+    was.push(replace(edit @places[at], place))
+    if at + overhangs[at] <= even_to and @ends_have_grown(at, growth, start, was) { break }
+  }
+
+  for back, place in was { @places[start - back] = place }
+  growth
+}
+
+// Whether a literal that reaches `at` has the same ends to choose from, each with this growth.
+fn Search.ends_have_grown(self, at: Size, growth: Int, start: Size, was: [Place]) -> Bool {
+  var end = at
+  while end <= start {
+    before = was[start - end]
+    if @places[end] != Place { ..before, cost: before.cost + growth } { return false }
+    end = before.farther
+  }
+
+  growth == 0 or end == @places.size
+}
