@@ -4,6 +4,8 @@
 - **What is a phrase's "transmission cost"?** It's taken to be the bytes of its own entry in a
   proposal. The packet around the entries and the acknowledgment are charged to the edition, which
   has to pay for itself as a whole too.
+- **What has a phrase "saved", if others overlap it?** It's taken to be at most what the reports
+  would have grown by without that phrase, with all the others kept under the same numbers.
 - **Does the shore office get a say in an edition?** The spec only has it acknowledge. So it accepts
   every proposal that follows on from the editions that it holds.
 - **Who carries the packets?** The spec names no transport, so packets are files, and the command
@@ -26,7 +28,9 @@
 - `propose` studies just the files that it's given, and a file that's named twice counts once.
   Finding nothing worth proposing isn't a failure.
 - A phrase has at most 255 bytes. Longer boilerplate becomes several phrases.
-- A use of a phrase saves its text, less its number and the header of any literal that follows.
+- A use of a phrase saves its text, less its number and the header of any literal that follows. But
+  in each report, a phrase is credited with no more than the report would have grown without it.
+  So where phrases overlap, their credits add up to less than the link was spared.
 - A phrase's cost in `status` is its entry times the number of attempts to send it, lost ones
   included. The receiver only knows of those up to the latest that has arrived. It's repaid once it
   has saved at least that. Copies that are carried again by hand, and acknowledgments, aren't in the

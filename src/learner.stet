@@ -13,7 +13,7 @@ const max_searches = 6
 pub fn estimate(known: [Phrase], added: [Phrase], reports: [List<u8>]) -> Tally {
   index = Trie(known + added)
   var tally = Tally()
-  for report in reports { tally.add(splitter.split(index, report), index.phrases) }
+  for report in reports { tally.add(splitter.split(index, report), report, index) }
   tally
 }
 

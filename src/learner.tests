@@ -1,3 +1,5 @@
+import random
+import ./model { least_size, spared_by }
 import ./samples { repair_reports, supply_report, supply_reports }
 
 test "what's learned shrinks a report that wasn't studied to under a fifth" {
@@ -47,3 +49,39 @@ test "a first dictionary saves more than its entries cost" (sentences: List<List
   cost = added.sum(phrase => 1 + phrase.size)
   expect added.is_empty() or encoded_size(added, reports) + cost < encoded_size([], reports)
 }
+
+// Returns what was learned.
+fn expect_each_to_pay(known: [Phrase], reports: [List<u8>]) -> List<Phrase> {
+  added = study(known, reports).added
+  for at, phrase in added {
+    expect spared_by(known.size + at, known + added, reports) > 1 + phrase.size
+  }
+
+  expect saving(known, added, reports)
+    == reports.sum(report => least_size(known, report) - least_size(known + added, report))
+  added
+}
+
+test "a phrase isn't added if a shorter one does nearly as well" {
+  reports = texts_of([[:one, :pump, :leak], [:pump, :leak]])
+
+  // "1pump" is found too. It saves 8 bytes over literal text and costs 6, but only 4 over "pump".
+  expect expect_each_to_pay([], reports + reports) == [" leak\n".bytes, "pump".bytes]
+}
+
+test "each phrase of each edition spares more than it costs" (seed: u64) {
+  var rng = random.new(seed), known = List<Phrase>()
+  for _ in 0..3 {
+    sentences = List.filled_by(8, _ => List.filled_by(rng.below(9), _ => Word.all[rng.below(4)]))
+    known += expect_each_to_pay(known, texts_of(sentences))
+  }
+}
+
+test "each phrase pays, whichever are known already" (
+  known: List<Wording>,
+  sentences: List<Wording>,
+) {
+  _ = expect_each_to_pay(texts_of(known).map(text => Phrase(text)), texts_of(sentences + sentences))
+}
+
+type Wording = List<Word> where 1 <= it.size <= 8

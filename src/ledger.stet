@@ -5,6 +5,7 @@ import bytes { Bytes }
 import ./packet { Packet, Proposal, Report }
 import ./pieces { Phrase }
 import ./savings { Tally }
+import ./trie { Trie }
 
 pub type Ledger {
   pub readonly report_count: Size = 0,
@@ -30,11 +31,11 @@ pub fn Ledger.add_proposal(edit self, proposal: Proposal) {
   @attempts[proposal.edition.number] = proposal.attempt
 }
 
-pub fn Ledger.add_report(edit self, report: Report, text_size: Size, phrases: [Phrase]) {
+pub fn Ledger.add_report(edit self, report: Report, text: [u8], trie: Trie) {
   @report_count += 1
-  @text_bytes += text_size
+  @text_bytes += text.size
   @report_bytes += Packet.report(report).size()
-  @tally.add(report.pieces, phrases)
+  @tally.add(report.pieces, text, trie)
 }
 
 pub data Balance { uses: Int, saved: Int, cost: Int }

@@ -7,7 +7,7 @@ fn attempt(number: Attempt) -> Proposal { Proposal { edition, attempt: number, p
 
 fn Ledger.order_flour(edit self) {
   report = Report { edition, serial: @report_count + 1, pieces: [:phrase(0), :literal("4".bytes)] }
-  @add_report(report, 7, [flour])
+  @add_report(report, "Flour 4", Trie([flour]))
 }
 
 test "a phrase is repaid once it has saved what it cost, and a resend puts that off" {

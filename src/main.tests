@@ -233,6 +233,28 @@ test "both offices see the same balance for each phrase" with scenarios {
   })
 }
 
+test "a phrase isn't repaid by text that an earlier edition covers too" with scenarios {
+  with_offices(() => {
+    agree_on_water()
+    write_file("rough1", "1 or so tonnes at midnight")
+    write_file("rough2", "2 or so tonnes at midnight")
+    write_file("rough3", "3 or so tonnes at midnight")
+    _ = output_of("ship propose rough1 rough2 rough3")
+    _ = output_of("shore receive ship/outbox/proposal-2.pkt")
+    _ = output_of("ship receive shore/outbox/ack-2.pkt")
+
+    // Edition 1 would take 9 bytes for this text, and edition 2 takes 5.
+    write_file("note", "9 or so tonnes at midnight\n")
+    for serial in 1..=2 {
+      _ = output_of("ship encode note")
+      _ = output_of("shore receive ship/outbox/report-{serial}.pkt")
+    }
+
+    row = `     2        2     2      8    26  no      " or so tonnes at midnight"`
+    expect output_of("ship status").contains(row) and output_of("shore status").contains(row)
+  })
+}
+
 // ## Crashes, and commands that run at the same time
 
 // The ship has a proposal, an acknowledgment and a report from the shore to take in.

@@ -40,3 +40,8 @@ pub fn dictionary_of(unused: Unused, phrases: [Chunks]) -> List<Phrase> {
   List.filled_by(unused, n => Phrase(copy "unused {n}".bytes))
     + phrases.map(chunks => Phrase(joined(chunks)))
 }
+
+// How many more bytes these reports would take without one phrase.
+pub fn spared_by(number: Int, phrases: [Phrase], reports: [List<u8>]) -> Int {
+  reports.sum(report => least_size(phrases, report, number) - least_size(phrases, report))
+}

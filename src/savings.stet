@@ -2,6 +2,8 @@
 // use this, so they can be compared.
 import bytes { Bytes }
 import ./pieces { Phrase, Piece }
+import ./search
+import ./trie { Trie }
 
 pub data Account { uses: Int = 0, saved: Int = 0 }
 
@@ -21,9 +23,26 @@ pub spec fn Tally.saved_by(self, number: Int) -> Int {
   }
 }
 
+// `report` is how `text` was sent. A phrase is credited with what its uses saved over literal text,
+// but never with more than the report would have grown without it. That's less where other phrases
+// could have covered some of the same text.
+pub fn Tally.add(edit self, report: [Piece], text: [u8], trie: Trie) {
+  used = savings_over_literals(report, trie.phrases)
+  if used.is_empty() { return }
+
+  sizes = search.sizes(trie, text)
+  sent_size = report.sum(piece => piece.size())
+  for number, gross in used {
+    edit account = @accounts.get_or_insert(number, Account {})
+    account.uses += gross.uses
+    account.saved += min(gross.saved, sizes.without(number) - sent_size)
+  }
+}
+
 // A use saves the phrase's text, less its number. If literal text comes next, the phrase pays for
 // that literal's header too, since an unbroken literal wouldn't have needed it.
-pub fn Tally.add(edit self, report: [Piece], phrases: [Phrase]) {
+fn savings_over_literals(report: [Piece], phrases: [Phrase]) -> Map<Size, Account> {
+  var accounts = Map<Size, Account>()
   for at, piece in report {
     :phrase(number) = piece else continue
     header = if report.get(at + 1) is some(:literal(text)) {
@@ -32,8 +51,10 @@ pub fn Tally.add(edit self, report: [Piece], phrases: [Phrase]) {
       0
     }
 
-    edit account = @accounts.get_or_insert(number, Account {})
+    edit account = accounts.get_or_insert(number, Account {})
     account.uses += 1
     account.saved += phrases[number].size - pieces.code_size(number) - header
   }
+
+  accounts
 }

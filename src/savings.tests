@@ -1,3 +1,4 @@
+import ./model { Chunks, Sentence, Unused, dictionary_of, joined, least_size, spared_by }
 import ./splitter
 import ./trie { Trie }
 
@@ -5,17 +6,18 @@ const phrases: List<Phrase> = ["Flour ".bytes, " kg".bytes, "kg Fl".bytes]
 
 test "a phrase pays for its number, and for a literal header after it" {
   var tally = Tally()
-  tally.add([:phrase(0), :literal("40".bytes), :phrase(1)], phrases)
-  tally.add([:phrase(0), :phrase(1)], phrases)
+  tally.add([:phrase(0), :literal("40".bytes), :phrase(1)], "Flour 40 kg", Trie(phrases))
+  tally.add([:phrase(0), :phrase(1)], "Flour  kg", Trie(phrases))
   expect tally.account(0) == Account { uses: 2, saved: 4 + 5 }
   expect tally.account(1) == Account { uses: 2, saved: 2 + 2 }
   expect tally.account(2) == Account {}
 }
 
 test "a long number and a long header each cost a byte more" {
-  many = List.filled(65, phrases[0])
+  many = dictionary_of(64, []) + [phrases[0]]
+  rest = List.filled(64, u8('x'))
   var tally = Tally()
-  tally.add([:phrase(64), :literal(List.filled(64, u8('x')))], many)
+  tally.add([:phrase(64), :literal(rest)], phrases[0] + rest, Trie(many))
   expect tally.account(64) == Account { uses: 1, saved: 6 - 2 - 2 }
 }
 
@@ -32,13 +34,55 @@ fn sent_size(dictionary: [Phrase], text: [u8]) -> Int {
   out.size
 }
 
+fn tally_of(dictionary: [Phrase], text: [u8]) -> Tally {
+  trie = Trie(dictionary)
+  var tally = Tally()
+  tally.add(splitter.split(trie, text), text, trie)
+  tally
+}
+
 test "phrases are never credited with more than the link was spared" (chunks: List<Chunk>) {
   text = chunks.map(chunk => chunk.text).join("")
-  var tally = Tally()
-  tally.add(splitter.split(Trie(phrases), text), phrases)
-  credited = tally.accounts.values().sum(account => account.saved)
-  spared = sent_size([], text) - sent_size(phrases, text)
+  dictionary = phrases[..each(2, 3)]
+  credited = tally_of(dictionary, text).accounts.values().sum(account => account.saved)
+  spared = sent_size([], text) - sent_size(dictionary, text)
+  expect credited <= spared
 
-  // Nobody is credited if the report's first header shrinks or goes.
-  expect spared - pieces.header_size(text.size) <= credited <= spared
+  // The first two phrases never overlap here, so they're credited with all of it, unless the
+  // report's first header shrinks or goes.
+  if dictionary.size == 2 { expect spared - pieces.header_size(text.size) <= credited }
+}
+
+test "a phrase isn't credited with what an earlier one would have saved anyway" {
+  overlapping: List<Phrase> = ["remaining on board.".bytes, "kg remaining on board".bytes]
+  tally = tally_of(overlapping, "kg remaining on board.")
+  expect tally.account(0) == Account {}
+  expect tally.account(1) == Account { uses: 1, saved: 2 }
+}
+
+test "a sender that wastes bytes doesn't make a phrase look better" {
+  var tally = Tally()
+  tally.add([:phrase(0), :literal(" kg".bytes)], "Flour  kg", Trie(phrases))
+  expect tally.account(0) == Account { uses: 1, saved: 3 }
+}
+
+test "no phrase is credited with more than it spared, and nor are all of them together" (
+  unused: Unused,
+  chunks: List<Chunks>,
+  sentence: Sentence,
+) {
+  dictionary = dictionary_of(unused, chunks)
+  text = joined(sentence)
+  tally = tally_of(dictionary, text)
+  for number, account in tally.accounts {
+    spared = spared_by(number, dictionary, [text])
+    expect account.saved <= spared
+
+    // It only gets less for the headers after its uses, which here take two bytes at most.
+    gain = dictionary[number].size - if number < 64 { 1 } else { 2 }
+    expect account.saved >= min(spared, account.uses * (gain - 2))
+  }
+
+  expect tally.accounts.values().sum(account => account.saved)
+    <= least_size([], text) - least_size(dictionary, text)
 }

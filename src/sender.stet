@@ -122,6 +122,6 @@ pub fn Sender.encode(edit self, text: [u8]) -> Report {
     pieces: splitter.split(index, text),
   }
 
-  @ledger.add_report(report, text.size, index.phrases)
+  @ledger.add_report(report, text, index)
   report
 }
