@@ -3,6 +3,7 @@ import ./packet
 import ./pieces { Phrase }
 import ./repeats
 import ./savings { Tally }
+import ./search { Search }
 import ./splitter
 import ./trie { Trie }
 
@@ -13,7 +14,11 @@ const max_searches = 6
 pub fn estimate(known: [Phrase], added: [Phrase], reports: [List<u8>]) -> Tally {
   index = Trie(known + added)
   var tally = Tally()
-  for report in reports { tally.add(splitter.split(index, report), report, index) }
+  for report in reports {
+    search = Search(index, report)
+    tally.add(splitter.split(search), search)
+  }
+
   tally
 }
 
@@ -24,7 +29,7 @@ pub fn saving(known: [Phrase], added: [Phrase], reports: [List<u8>]) -> Int {
 
 fn encoded_size(phrases: [Phrase], reports: [List<u8>]) -> Int {
   index = Trie(phrases)
-  reports.sum(report => splitter.split(index, report).sum(piece => piece.size()))
+  reports.sum(report => splitter.split(Search(index, report)).sum(piece => piece.size()))
 }
 
 // Whether each of `added`, numbered after the `known` phrases, saves more than it costs to send.
@@ -72,7 +77,7 @@ fn literals(phrases: [Phrase], reports: [List<u8>]) -> List<List<u8>> {
   index = Trie(phrases)
   var found = List<List<u8>>()
   for report in reports {
-    for piece in splitter.split(index, report) {
+    for piece in splitter.split(Search(index, report)) {
       if piece is :literal(text) { found.push(text) }
     }
   }

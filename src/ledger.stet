@@ -5,7 +5,7 @@ import bytes { Bytes }
 import ./packet { Packet, Proposal, Report }
 import ./pieces { Phrase }
 import ./savings { Tally }
-import ./trie { Trie }
+import ./search { Search }
 
 pub type Ledger {
   pub readonly report_count: Size = 0,
@@ -31,11 +31,12 @@ pub fn Ledger.add_proposal(edit self, proposal: Proposal) {
   @attempts[proposal.edition.number] = proposal.attempt
 }
 
-pub fn Ledger.add_report(edit self, report: Report, text: [u8], trie: Trie) {
+// `search` is of the report's text, in its edition.
+pub fn Ledger.add_report(edit self, report: Report, take search: Search) {
   @report_count += 1
-  @text_bytes += text.size
+  @text_bytes += search.text.size
   @report_bytes += Packet.report(report).size()
-  @tally.add(report.pieces, text, trie)
+  @tally.add(report.pieces, search)
 }
 
 pub data Balance { uses: Int, saved: Int, cost: Int }

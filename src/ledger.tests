@@ -1,4 +1,5 @@
 import ./packet { Attempt, Stamp }
+import ./trie { Trie }
 
 const edition = Stamp { number: 1, fingerprint: 0 }
 const flour: Phrase = "Flour ".bytes
@@ -7,7 +8,7 @@ fn attempt(number: Attempt) -> Proposal { Proposal { edition, attempt: number, p
 
 fn Ledger.order_flour(edit self) {
   report = Report { edition, serial: @report_count + 1, pieces: [:phrase(0), :literal("4".bytes)] }
-  @add_report(report, "Flour 4", Trie([flour]))
+  @add_report(report, Search(Trie([flour]), "Flour 4"))
 }
 
 test "a phrase is repaid once it has saved what it cost, and a resend puts that off" {

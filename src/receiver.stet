@@ -6,6 +6,7 @@ import ./ledger { Ledger }
 import ./packet { Proposal, Report, Stamp }
 import ./pieces
 import ./refusal { Refusal }
+import ./search { Search }
 import ./trie { Trie }
 
 pub type Receiver {
@@ -74,6 +75,7 @@ pub fn Receiver.receive(edit self, report: Report) -> List<u8>? {
   if @arrived.has(identity) { return none }
 
   @arrived.add(identity)
-  @ledger.add_report(report, text, Trie(@book.phrases(report.edition.number)))
+  index = Trie(@book.phrases(report.edition.number))
+  @ledger.add_report(report, Search(index, text))
   text
 }

@@ -2,8 +2,7 @@
 // use this, so they can be compared.
 import bytes { Bytes }
 import ./pieces { Phrase, Piece }
-import ./search
-import ./trie { Trie }
+import ./search { Search }
 
 pub data Account { uses: Int = 0, saved: Int = 0 }
 
@@ -23,14 +22,14 @@ pub spec fn Tally.saved_by(self, number: Int) -> Int {
   }
 }
 
-// `report` is how `text` was sent. A phrase is credited with what its uses saved over literal text,
-// but never with more than the report would have grown without it. That's less where other phrases
-// could have covered some of the same text.
-pub fn Tally.add(edit self, report: [Piece], text: [u8], trie: Trie) {
-  used = savings_over_literals(report, trie.phrases)
+// `report` is how the searched text was sent. A phrase is credited with what its uses saved over
+// literal text, but never with more than the report would have grown without it. That's less where
+// other phrases could have covered some of the same text.
+pub fn Tally.add(edit self, report: [Piece], take search: Search) {
+  used = savings_over_literals(report, search.trie.phrases)
   if used.is_empty() { return }
 
-  sizes = search.sizes(trie, text)
+  sizes = search.sizes()
   sent_size = report.sum(piece => piece.size())
   for number, gross in used {
     edit account = @accounts.get_or_insert(number, Account {})

@@ -6,8 +6,8 @@ const phrases: List<Phrase> = ["Flour ".bytes, " kg".bytes, "kg Fl".bytes]
 
 test "a phrase pays for its number, and for a literal header after it" {
   var tally = Tally()
-  tally.add([:phrase(0), :literal("40".bytes), :phrase(1)], "Flour 40 kg", Trie(phrases))
-  tally.add([:phrase(0), :phrase(1)], "Flour  kg", Trie(phrases))
+  tally.add([:phrase(0), :literal("40".bytes), :phrase(1)], Search(Trie(phrases), "Flour 40 kg"))
+  tally.add([:phrase(0), :phrase(1)], Search(Trie(phrases), "Flour  kg"))
   expect tally.account(0) == Account { uses: 2, saved: 4 + 5 }
   expect tally.account(1) == Account { uses: 2, saved: 2 + 2 }
   expect tally.account(2) == Account {}
@@ -17,7 +17,7 @@ test "a long number and a long header each cost a byte more" {
   many = dictionary_of(64, []) + [phrases[0]]
   rest = List.filled(64, u8('x'))
   var tally = Tally()
-  tally.add([:phrase(64), :literal(rest)], phrases[0] + rest, Trie(many))
+  tally.add([:phrase(64), :literal(rest)], Search(Trie(many), phrases[0] + rest))
   expect tally.account(64) == Account { uses: 1, saved: 6 - 2 - 2 }
 }
 
@@ -30,14 +30,14 @@ table Chunk | text: Str {
 
 fn sent_size(dictionary: [Phrase], text: [u8]) -> Int {
   var out = List<u8>()
-  pieces.put_all(edit out, splitter.split(Trie(dictionary), text))
+  pieces.put_all(edit out, splitter.split(Search(Trie(dictionary), text)))
   out.size
 }
 
 fn tally_of(dictionary: [Phrase], text: [u8]) -> Tally {
   trie = Trie(dictionary)
   var tally = Tally()
-  tally.add(splitter.split(trie, text), text, trie)
+  tally.add(splitter.split(Search(trie, text)), Search(trie, text))
   tally
 }
 
@@ -62,7 +62,7 @@ test "a phrase isn't credited with what an earlier one would have saved anyway" 
 
 test "a sender that wastes bytes doesn't make a phrase look better" {
   var tally = Tally()
-  tally.add([:phrase(0), :literal(" kg".bytes)], "Flour  kg", Trie(phrases))
+  tally.add([:phrase(0), :literal(" kg".bytes)], Search(Trie(phrases), "Flour  kg"))
   expect tally.account(0) == Account { uses: 1, saved: 3 }
 }
 

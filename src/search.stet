@@ -14,15 +14,19 @@ pub type Step = literal(end: Size) | phrase(Size)
 data Place { cost: Int, farther: Size }
 
 pub type Search {
-  trie: read Trie,
-  matches: List<Size?>,  // the longest phrase that starts at each position
-  places: List<Place>,   // for each position, and for the end
+  pub readonly trie: read Trie,
+  pub readonly text: [u8],
+  matches: List<u32?>,  // the longest phrase that starts at each position
+  places: List<Place>,  // for each position, and for the end
 }
 
 pub fn Search.new(trie: Trie, text: [u8]) -> Search {
+  claim result.trie.phrases == trie.phrases and result.text == text
+
   var search = Search {
     trie,
-    matches: List.filled_by(text.size, at => trie.longest_match(text[at..])),
+    text,
+    matches: trie.longest_matches(text),
     places: List.filled(text.size + 1, Place { cost: 0, farther: text.size + 1 }),
   }
 
@@ -39,7 +43,7 @@ inline fn Search.cheapest(self, at: Size, without: Size?) -> (Step, Int) {
   var step = Step.literal(at + 1), best = Int.max_value(), found = @matches[at]
   while found is some(number) {
     cost = pieces.code_size(number) + @places[at + @trie.phrases[number].size].cost
-    if cost <= best and number != without { (step, best) = (:phrase(number), cost) }
+    if cost <= best and Size(number) != without { (step, best) = (:phrase(number), cost) }
     found = @trie.next_match(number)
   }
 
@@ -73,27 +77,27 @@ pub fn Sizes.without(self, number: Size) -> Int { @least + (@growth.get(number) 
 
 // Searching the whole text again for each phrase would take thousands of times as long. But leaving
 // one out only changes the search from where it's the cheapest step, and usually not for long.
-pub fn sizes(trie: Trie, text: [u8]) -> Sizes {
-  var search = Search(trie, text), growth = Map<Size, Int>(), was = List<Place>()
-  overhangs = search.overhangs()
-  for number, positions in search.positions_by_phrase() {
-    var searched = text.size, total = 0
+pub fn Search.sizes(take self) -> Sizes {
+  var growth = Map<Size, Int>(), was = List<Place>()
+  overhangs = @overhangs()
+  for number, positions in @positions_by_phrase() {
+    var searched = @text.size, total = 0
     for position in positions {
       if position >= searched { continue }
-      total += search.detour(number, position, overhangs, edit was)
+      total += @detour(number, position, overhangs, edit was)
       searched = position + 1 - was.size
     }
 
     growth[number] = total
   }
 
-  Sizes { least: search.places[0].cost, growth }
+  Sizes { least: @places[0].cost, growth }
 }
 
 // Where each phrase is the cheapest step, last first.
 fn Search.positions_by_phrase(self) -> Map<Size, List<Size>> {
   var positions = Map<Size, List<Size>>()
-  for at in reverse 0..@matches.size {
+  for at in reverse 0..@text.size {
     if @matches[at] is not none and @step(at) is :phrase(number) {
       positions.get_or_insert(number, []).push(at)
     }
@@ -104,7 +108,7 @@ fn Search.positions_by_phrase(self) -> Map<Size, List<Size>> {
 
 // For each position, how far past it a phrase that starts before it can end.
 fn Search.overhangs(self) -> List<u8> {
-  var overhangs = List.filled(@matches.size, u8(0)), reach = 0
+  var overhangs = List.filled(@text.size, u8(0)), reach = 0
   for at, found in @matches {
     overhangs[at] = u8(max(reach - at, 0))
     if found is some(number) { reach = max(reach, at + @trie.phrases[number].size) }
@@ -124,7 +128,7 @@ fn Search.detour(
   edit was: List<Place>,
 ) -> Int {
   was.clear()
-  var growth = 0, even_to = @matches.size  // All the places from `at` to there have that growth.
+  var growth = 0, even_to = @text.size  // All the places from `at` to there have that growth.
   for at in reverse 0..=start {
     place = @place(at, without)
     if place.cost - @places[at].cost != growth {

@@ -4,7 +4,7 @@ import ./pieces { Phrase }
 
 // The phrases before `first` aren't in the text.
 fn expect_exact_sizes(phrases: [Phrase], text: [u8], first: Size = 0) {
-  found = sizes(Trie(phrases), text)
+  found = Search(Trie(phrases), text).sizes()
   expect found.least == least_size(phrases, text)
   for number in first..phrases.size {
     expect found.without(number) == least_size(phrases, text, number)
@@ -13,7 +13,7 @@ fn expect_exact_sizes(phrases: [Phrase], text: [u8], first: Size = 0) {
 
 test "a phrase is missed less where others can stand in" {
   phrases: List<Phrase> = ["main ".bytes, "engine".bytes, "main engine".bytes, "galley".bytes]
-  found = sizes(Trie(phrases), "main engine, galley")
+  found = Search(Trie(phrases), "main engine, galley").sizes()
   expect found.least == 5
   expect List.filled_by(4, number => found.without(number)) == [5, 5, 6, 10]
 }
@@ -48,7 +48,7 @@ test "it's exact where a literal's header grows, long before the phrase" {
 }
 
 test "a literal that takes a phrase's place may need a three-byte header" {
-  found = sizes(Trie(["abc".bytes]), concat([".".repeat(8191), "abc"]))
+  found = Search(Trie(["abc".bytes]), concat([".".repeat(8191), "abc"])).sizes()
   expect (found.least, found.without(0)) == (2 + 8191 + 1, 3 + 8194)
 }
 

@@ -9,6 +9,7 @@ import ./packet { Packet, Proposal, Report, Stamp }
 import ./pieces
 import ./refusal { Refusal }
 import ./savings { Tally }
+import ./search { Search }
 import ./splitter
 import ./trie { Trie }
 
@@ -116,12 +117,13 @@ pub fn Sender.encode(edit self, text: [u8]) -> Report {
   claim @book.additions == old @book.additions
 
   index = Trie(@book.phrases(@acknowledged))
+  search = Search(index, text)
   report = Report {
     edition: @book.stamp(@acknowledged),
     serial: @ledger.report_count + 1,
-    pieces: splitter.split(index, text),
+    pieces: splitter.split(search),
   }
 
-  @ledger.add_report(report, text, index)
+  @ledger.add_report(report, search)
   report
 }

@@ -1,7 +1,10 @@
 import ./model { Chunks, Sentence, Unused, dictionary_of, joined, least_size }
 import ./pieces { Phrase }
+import ./trie { Trie }
 
-fn trie_of(phrases: [Str]) -> Trie { Trie(phrases.map(phrase => Phrase(copy phrase.bytes))) }
+fn split_with(phrases: [Str], text: Str) -> List<Piece> {
+  split(Search(Trie(phrases.map(phrase => Phrase(copy phrase.bytes))), text))
+}
 
 fn sent_size(found: [Piece]) -> Int {
   var out = List<u8>()
@@ -10,21 +13,21 @@ fn sent_size(found: [Piece]) -> Int {
 }
 
 test "phrases and literals are mixed" {
-  expect split(trie_of(["Flour ", " kg"]), "Flour 40 kg")
+  expect split_with(["Flour ", " kg"], "Flour 40 kg")
     == [:phrase(0), :literal("40".bytes), :phrase(1)]
-  expect split(trie_of(["Flour "]), "").is_empty()
-  expect split(trie_of([]), "Flour") == [:literal("Flour".bytes)]
+  expect split_with(["Flour "], "").is_empty()
+  expect split_with([], "Flour") == [:literal("Flour".bytes)]
 }
 
 test "the longest match isn't always the cheapest" {
-  expect split(trie_of(["main eng", "main ", "engine room"]), "main engine room")
+  expect split_with(["main eng", "main ", "engine room"], "main engine room")
     == [:phrase(1), :phrase(2)]
 }
 
 test "no split is cheaper" (unused: Unused, dictionary: List<Chunks>, sentence: Sentence) {
   phrases = dictionary_of(unused, dictionary)
   text = joined(sentence)
-  found = split(Trie(phrases), text)
+  found = split(Search(Trie(phrases), text))
   expect pieces.expand(found, phrases) == text
   expect sent_size(found) == least_size(phrases, text)
 }

@@ -1,12 +1,19 @@
-// Finds the phrases that a text starts with.
+// Finds the phrases that start at each position of a text, in one pass from its end.
+//
+// This is Aho and Corasick's search, on the phrases spelled backward. So each node stands for the
+// ending of some phrase, and the root, node 0, for the empty one.
 import ./pieces { Phrase }
 
-// The root is node 0.
+data Node {
+  fallback: Size = 0,          // the longest other node that this one starts with
+  longest_match: u32? = none,  // the longest phrase that it starts with
+}
+
 pub type Trie {
   pub readonly phrases: List<Phrase>,
+  nodes: List<Node> = [Node {}],
   children: Map<Int, Size> = Map(),  // by `edge`
-  phrase_at: List<Size?> = [none],   // the number of the phrase that ends at each node
-  shorter: List<Size?> = [],         // for each phrase, the longest other one that it starts with
+  shorter: List<u32?>,               // for each phrase, the longest other one that it starts with
 }
 
 fn edge(node: Size, byte: u8) -> Int { node * 256 + byte }
@@ -14,37 +21,55 @@ fn edge(node: Size, byte: u8) -> Int { node * 256 + byte }
 pub fn Trie.new(take phrases: List<Phrase>) -> Trie {
   claim result.phrases == old phrases
 
-  var trie = Trie { phrases, shorter: List.filled(phrases.size, none) }
-  for number, phrase in trie.phrases {
-    var node: Size = 0
-    for byte in phrase {
-      node = trie.children.get_or_insert(edge(node, byte), trie.phrase_at.size)
-      if node == trie.phrase_at.size { trie.phrase_at.push(none) }
+  // Each phrase that has bytes left, and its node so far. They grow side by side, since a node
+  // takes over what's known of a shorter one.
+  var growing = List.filled_by(phrases.size, number => (u32(number), Size(0)))
+  var trie = Trie { shorter: List.filled(phrases.size, none), phrases }, size = 1
+  while not growing.is_empty() {
+    for edit entry in growing {
+      number = entry.0
+      rest = trie.phrases[number].size - size
+      entry.1 = trie.add_child(entry.1, trie.phrases[number][rest])
+      if rest == 0 {
+        trie.shorter[number] = replace(edit trie.nodes[entry.1].longest_match, number)
+      }
     }
 
-    // If a phrase is there twice, the later number leads to the earlier one.
-    trie.shorter[number] = replace(edit trie.phrase_at[node], number)
-  }
-
-  for number, phrase in trie.phrases {
-    if trie.shorter[number] is none {
-      trie.shorter[number] = trie.longest_match(phrase[..phrase.size - 1])
-    }
+    growing.retain(((number, _)) => trie.phrases[number].size > size)
+    size += 1
   }
 
   trie
 }
 
-// The number of the longest phrase that `text` starts with.
-pub fn Trie.longest_match(self, text: [u8]) -> Size? {
-  var node: Size = 0, longest: Size? = none
-  for byte in text {
-    node = @children.get(edge(node, byte)) else break
-    if @phrase_at[node] is some(number) { longest = number }
+fn Trie.add_child(edit self, parent: Size, byte: u8) -> Size {
+  if @children.get(edge(parent, byte)) is some(child) { return child }
+  fallback = if parent == 0 { 0 } else { @advance(@nodes[parent].fallback, byte) }
+  @children[edge(parent, byte)] = @nodes.size
+  @nodes.push(Node { fallback, longest_match: @nodes[fallback].longest_match })
+  @nodes.size - 1
+}
+
+// The longest node that a text starts with, given its first byte and the node for the rest.
+fn Trie.advance(self, from: Size, byte: u8) -> Size {
+  var node = from
+  loop {
+    if @children.get(edge(node, byte)) is some(child) { return child }
+    if node == 0 { return 0 }
+    node = @nodes[node].fallback
+  }
+}
+
+// The number of the longest phrase that starts at each position.
+pub fn Trie.longest_matches(self, text: [u8]) -> List<u32?> {
+  var matches: List<u32?> = List.filled(text.size, none), node: Size = 0
+  for at, byte in reverse text {
+    node = @advance(node, byte)
+    matches[at] = @nodes[node].longest_match
   }
 
-  longest
+  matches
 }
 
 // Wherever phrase `number` matches, this is the next one that does, from longest to shortest.
-pub fn Trie.next_match(self, number: Size) -> Size? { @shorter[number] }
+pub fn Trie.next_match(self, number: u32) -> u32? { @shorter[number] }
