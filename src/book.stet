@@ -4,7 +4,7 @@
 // one before, so a phrase number never changes its meaning.
 import bytes { Bytes }
 import crc
-import ./packet { Stamp }
+import ./packet { Report, Stamp }
 import ./pieces { Phrase }
 
 // `additions[n]` has the phrases that edition n + 1 added.
@@ -44,6 +44,11 @@ pub fn Book.next_stamp(self, phrases: List<Phrase>) -> Stamp {
 
 pub fn Book.has(self, stamp: Stamp) -> Bool {
   stamp.number <= @latest() and @stamp(stamp.number) == stamp
+}
+
+// Whether a report stands for exactly this text, in the edition that it names.
+pub spec fn Book.reads(self, report: Report, text: [u8]) -> Bool {
+  @has(report.edition) and pieces.spells(report.pieces, @phrases(report.edition.number), text)
 }
 
 // No phrase is empty, so a size of 0 can mark the end of an edition.

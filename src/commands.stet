@@ -49,7 +49,32 @@ pub fn encode(dir: Path, text: [u8]) -> Text {
   "report {report.serial} in edition {report.edition.number}, {sizes}: send {name}"
 }
 
+// Whether these bytes are a report from the office's peer, which spells this text.
+spec fn carries(bytes: [u8], report: Report, text: [u8], office: Office) -> Bool {
+  packet.is_sealed(bytes, packet.packet_bytes(:report(report)), office.incoming())
+    and office.receiver.book.reads(report, text)
+}
+
 pub fn receive(dir: Path, bytes: [u8]) -> Text {
+  claim before packet.decode(heard, _) { heard == bytes }
+
+  // A sound report is never refused, and its text is delivered unless it has arrived before.
+  claim every report: Report, text: List<u8> {
+    if last folder.load(_) returned was and carries(bytes, report, text, was) {
+      never fails Refusal
+    }
+  }
+
+  claim if succeeds {
+    folder.load returned _ and after folder.load(_) returned was {
+      every report: Report, text: List<u8> {
+        if carries(bytes, report, text, was) and not was.receiver.has_arrived(report.serial, text) {
+          folder.deliver(text: text) returned _
+        }
+      }
+    }
+  }
+
   _lock = folder.lock(dir)
   var office = folder.load(dir)
   match packet.decode(bytes, office.incoming()) else fail Refusal.unreadable {
@@ -85,6 +110,19 @@ fn receive_report(dir: Path, edit office: Office, report: Report) -> Text {
 
 // Returns the report's text, and records nothing.
 pub fn decode(dir: Path, bytes: [u8]) -> List<u8> {
+  claim if succeeds {
+    last folder.load(_) returned was
+      and packet.decode(bytes, was.incoming()) is some(:report(report))
+      and was.receiver.book.reads(report, result)
+  }
+
+  // A sound report is never refused.
+  claim every report: Report, text: List<u8> {
+    if last folder.load(_) returned was and carries(bytes, report, text, was) {
+      succeeds and result == text
+    }
+  }
+
   office = folder.load(dir)
   decoded = packet.decode(bytes, office.incoming()) else fail Refusal.unreadable
   :report(report) = decoded else fail Refusal.not_a_report

@@ -67,6 +67,13 @@ fn read_state(saved: [u8]) -> Office? {
 
 // Puts a packet in the outbox, and returns its name in the office's folder.
 pub fn post(dir: Path, office: Office, sent: Packet) -> Text {
+  claim before io.save(_, bytes) {
+    packet.is_sealed(bytes, packet.packet_bytes(sent), office.outgoing())
+  }
+
+  claim if succeeds { io.save returned _ }
+  claim never uses files except [files.read, io.make_folders, io.save]
+
   contents = packet.encode(sent, office.outgoing())
   match sent {
     :proposal(proposal) =>
@@ -78,6 +85,10 @@ pub fn post(dir: Path, office: Office, sent: Packet) -> Text {
 
 // Puts a report's text in the inbox, and returns its name in the office's folder.
 pub fn deliver(dir: Path, serial: Size, text: [u8]) -> Text {
+  claim before io.save(_, bytes) { bytes == text }
+  claim if succeeds { io.save returned _ }
+  claim never uses files except [files.read, io.make_folders, io.save]
+
   add_report_file(dir, "inbox", serial, "txt", text)
 }
 

@@ -23,6 +23,34 @@ claim before folder.post(_, office, sent) {
   if sent is :report(report) { report.edition.number == office.sender.acknowledged }
 }
 
+// A posted report spells the file that was read, in the edition that's saved as acknowledged.
+claim before folder.post(_, _, sent) {
+  if sent is :report(report) {
+    last read_input(_) returned text
+      and last folder.load(_) returned was
+      and report.edition.number == was.sender.acknowledged
+      and was.sender.book.reads(report, text)
+  }
+}
+
+// A delivered text is what the packet spells, in the saved edition that it names, and is new.
+claim before folder.deliver(_, serial, text) {
+  last packet.decode(_, _) returned some(:report(report))
+    and last folder.load(_) returned was
+    and serial == report.serial
+    and was.receiver.book.reads(report, text)
+    and not was.receiver.has_arrived(serial, text)
+}
+
+// Packets go to the peer that's saved, and are only taken from it.
+claim before folder.post(_, office, _) {
+  last folder.load(_) returned was and office.name == was.name and office.peer == was.peer
+}
+
+claim before packet.decode(_, route) {
+  last folder.load(_) returned was and route == was.incoming()
+}
+
 // An edition only counts as acknowledged because of a packet that says so.
 claim before sender.Sender.acknowledge(_, edition) {
   last packet.decode(_, _) returned some(:acknowledgment(heard)) and heard == edition
@@ -74,7 +102,18 @@ type Files = List<cli.File> where it.size > 0
 const refused: u8 = 1
 const failed: u8 = 2
 
-fn read_input(file: cli.FileOrDash) -> List<u8> { io.reader_or_stdin(file.path()).read_all() }
+fn read_input(file: cli.FileOrDash) -> List<u8> {
+  claim before io.reader_or_stdin(path) { path == file.path() }
+  claim before io.Reader.read_all(reader, _) {
+    any io.reader_or_stdin(_) returned opened { identical(reader, opened) }
+  }
+
+  claim if succeeds {
+    last io.Reader.read_all(_, _) returned bytes and result == bytes
+  }
+
+  io.reader_or_stdin(file.path()).read_all()
+}
 
 // A file that's named twice, as by two patterns that overlap, would look like a repeated report.
 fn read_distinct(files: [cli.File]) -> List<List<u8>> {
@@ -92,6 +131,12 @@ fn read_distinct(files: [cli.File]) -> List<List<u8>> {
 
 // One bad packet doesn't hold up the others. Returns the exit code.
 fn receive_all(dir: Path, files: [cli.File]) -> u8 {
+  claim before commands.receive(_, bytes) {
+    last io.read(path, _) returned contents
+      and bytes == contents
+      and files.any(file => file.path() == path)
+  }
+
   var code: u8 = 0
   for file in files {
     bytes = io.read(file.path()) catch e {
@@ -111,6 +156,16 @@ fn receive_all(dir: Path, files: [cli.File]) -> u8 {
 }
 
 fn run(dir: Path, command: Command) -> u8 {
+  claim before read_input(file) { command is :encode(named) | :decode(named) and file == named }
+  claim before commands.decode(_, bytes) { last read_input(_) returned input and bytes == input }
+  claim if succeeds and command is :encode(_) {
+    any folder.post(_, _, sent) returned _ { sent is :report(_) }
+  }
+
+  claim if succeeds and command is :decode(_) {
+    last commands.decode(_, _) returned text and io.printed() == text
+  }
+
   match command {
     :init(names) => Console.print(commands.init(dir, names.name, names.peer))
     :propose(reports) => Console.print(commands.propose(dir, read_distinct(reports)))

@@ -65,16 +65,19 @@ pub fn Receiver.decode(self, report: Report) -> List<u8> {
   pieces.expand(report.pieces, @book.phrases(number)) else fail Refusal.unreadable
 }
 
+pub fn Receiver.has_arrived(self, serial: Size, text: [u8]) -> Bool {
+  @arrived.has((serial, crc.crc32(0, text)))
+}
+
 // Decodes a report and enters it in the ledger. Returns none if it has arrived before.
 pub fn Receiver.receive(edit self, report: Report) -> List<u8>? {
   claim if fails or result is none { identical(self, old self) }
   claim if succeeds and result is some(text) { text == (old self).decode(report) }
 
   text = @decode(report)
-  identity = (report.serial, crc.crc32(0, text))
-  if @arrived.has(identity) { return none }
+  if @has_arrived(report.serial, text) { return none }
 
-  @arrived.add(identity)
+  @arrived.add((report.serial, crc.crc32(0, text)))
   index = Trie(@book.phrases(report.edition.number))
   @ledger.add_report(report, Search(index, text))
   text
