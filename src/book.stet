@@ -4,7 +4,7 @@
 // one before, so a phrase number never changes its meaning.
 import bytes { Bytes }
 import crc
-import ./packet { Report, Stamp }
+import ./packet { Proposal, Report, Stamp }
 import ./pieces { Phrase }
 
 // `additions[n]` has the phrases that edition n + 1 added.
@@ -44,6 +44,12 @@ pub fn Book.next_stamp(self, phrases: List<Phrase>) -> Stamp {
 
 pub fn Book.has(self, stamp: Stamp) -> Bool {
   stamp.number <= @latest() and @stamp(stamp.number) == stamp
+}
+
+// Whether a proposal names one of these editions, and has exactly the phrases that it added.
+pub spec fn Book.holds(self, proposal: Proposal) -> Bool {
+  number = proposal.edition.number
+  number >= 1 and @has(proposal.edition) and @additions[number - 1] == proposal.phrases
 }
 
 // Whether a report stands for exactly this text, in the edition that it names.

@@ -7,15 +7,26 @@ import ./packet
 import ./refusal { Refusal }
 import ./sender
 
-// The other office only hears of an edition, in a proposal or an acknowledgment, once it's saved.
+// The other office only hears of an edition, in a proposal or an acknowledgment, once it's saved
+// with the very phrases that are proposed.
 claim before folder.post(_, _, sent) {
   match sent {
     :proposal(proposal) =>
-      last folder.save(_, saved) returned _ and saved.sender.book.has(proposal.edition)
-    :acknowledgment(edition) =>
-      last folder.save(_, saved) returned _ and saved.receiver.book.has(edition)
+      last folder.save(_, saved) returned _ and saved.sender.book.holds(proposal)
+    :acknowledgment(edition) => last folder.save(_, saved) returned _
+      and last packet.decode(_, _) returned some(:proposal(heard))
+      and edition == heard.edition
+      and saved.receiver.book.holds(heard)
     :report(_) => true
   }
+}
+
+// The sender only saves a new edition if it pays for itself on the reports that were read.
+claim before folder.save(_, now) {
+  last folder.load(_) returned was
+    and (now.sender.book.additions == was.sender.book.additions
+      or (last read_distinct(_) returned reports
+        and sender.adds_paying_edition(was.sender.book, now.sender.book, reports)))
 }
 
 // No report is sent in any edition but the acknowledged one.
@@ -54,6 +65,14 @@ claim before packet.decode(_, route) {
 // An edition only counts as acknowledged because of a packet that says so.
 claim before sender.Sender.acknowledge(_, edition) {
   last packet.decode(_, _) returned some(:acknowledgment(heard)) and heard == edition
+}
+
+claim before folder.save(_, now) {
+  last folder.load(_) returned was
+    and (now.sender.acknowledged == was.sender.acknowledged
+      or (last packet.decode(_, _) returned some(:acknowledgment(heard))
+        and was.sender.book.has(heard)
+        and was.sender.acknowledged < heard.number == now.sender.acknowledged))
 }
 
 // No command changes or drops an edition that's saved.
@@ -157,6 +176,7 @@ fn receive_all(dir: Path, files: [cli.File]) -> u8 {
 
 fn run(dir: Path, command: Command) -> u8 {
   claim before read_input(file) { command is :encode(named) | :decode(named) and file == named }
+  claim before read_distinct(files) { command is :propose(named) and files == named }
   claim before commands.decode(_, bytes) { last read_input(_) returned input and bytes == input }
   claim if succeeds and command is :encode(_) {
     any folder.post(_, _, sent) returned _ { sent is :report(_) }

@@ -61,7 +61,13 @@ pub proof fn reads_back(packet: Packet, route: Route) {
 }
 
 // A packet's size doesn't depend on its route.
-pub fn Packet.size(self) -> Size { encode(self, Route { seed: 0 }).size }
+pub fn Packet.size(self) -> Size {
+  claim result == sent_size(self)
+
+  encode(self, Route { seed: 0 }).size
+}
+
+pub spec fn sent_size(packet: Packet) -> Int { packet_bytes(packet).size + checksum_size }
 
 // The bytes that the first `count` attempts take together. A number takes a byte more for each of
 // the limits that it's above.

@@ -27,11 +27,7 @@ pub fn Receiver.new() -> Receiver { Receiver {} }
 // acknowledgment may have been lost.
 pub fn Receiver.accept(edit self, proposal: Proposal) -> Stamp {
   claim if fails { identical(self, old self) }
-  claim if succeeds {
-    result == proposal.edition
-      and @book.has(result)
-      and @book.additions[result.number - 1] == proposal.phrases
-  }
+  claim if succeeds { result == proposal.edition and @book.holds(proposal) }
 
   number = proposal.edition.number
   if number == 0 { fail Refusal.unreadable }

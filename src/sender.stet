@@ -43,16 +43,27 @@ pub data Offer {
   cost: Int,   // the proposal and its acknowledgment
 }
 
+// Whether `now` is `was` with one more edition, which pays for itself on these reports. Each phrase
+// pays for its entry, and the edition for its first proposal and the acknowledgment.
+pub spec fn adds_paying_edition(was: Book, now: Book, reports: [List<u8>]) -> Bool {
+  added = now.additions.last() else return false
+  known = was.phrases(was.latest())
+  edition = now.stamp(now.latest())
+  cost = packet.sent_size(:proposal(Proposal { edition, attempt: 1, phrases: added }))
+    + packet.sent_size(:acknowledgment(edition))
+  now.additions == was.additions + [added]
+    and learner.each_pays(added, known.size, learner.estimate(known, added, reports))
+    and learner.saving(known, added, reports) > cost
+}
+
 // Returns none if no edition would pay for itself.
 pub fn Sender.propose(edit self, reports: [List<u8>]) -> Offer? {
-  spec known = old @book.phrases(@book.latest())
   claim fails == (old @acknowledged < old @book.latest())
   claim if fails or result is none { identical(self, old self) }
   claim if succeeds and result is some(offer) {
-    added = offer.proposal.phrases
-    @book.additions == old @book.additions + [added]
-      and learner.each_pays(added, known.size, learner.estimate(known, added, reports))
-      and learner.saving(known, added, reports) > exchange_size(offer.proposal)
+    adds_paying_edition(old @book, @book, reports)
+      and @book.holds(offer.proposal)
+      and offer.proposal.edition.number == @book.latest()
   }
 
   if @pending() is some(edition) { fail Refusal.awaiting_acknowledgment(edition) }
@@ -83,7 +94,7 @@ pub fn Sender.resend(edit self, edition: Size) -> Proposal {
   claim if fails {
     identical(self, old self)
   } else {
-    result.phrases == @book.additions[edition - 1]
+    result.edition.number == edition and @book.holds(result)
   }
 
   if not (1 <= edition <= @book.latest()) { fail Refusal.never_proposed(edition) }
