@@ -57,6 +57,12 @@ spec fn carries(bytes: [u8], report: Report, text: [u8], office: Office) -> Bool
 
 pub fn receive(dir: Path, bytes: [u8]) -> Text {
   claim before packet.decode(heard, _) { heard == bytes }
+  claim if succeeds { packet.decode returned some(_) }
+
+  // A packet that's refused changes nothing.
+  claim if fails Refusal(_) {
+    folder.save never called and folder.post never called and folder.deliver never called
+  }
 
   // A sound report is never refused, and its text is delivered unless it has arrived before.
   claim every report: Report, text: List<u8> {
@@ -115,6 +121,8 @@ pub fn decode(dir: Path, bytes: [u8]) -> List<u8> {
       and packet.decode(bytes, was.incoming()) is some(:report(report))
       and was.receiver.book.reads(report, result)
   }
+
+  claim never uses files except [files.read]
 
   // A sound report is never refused.
   claim every report: Report, text: List<u8> {

@@ -31,6 +31,8 @@ pub table Problem | message: LogLine {
 }
 
 pub fn create(dir: Path, name: Str, peer: Str) {
+  claim never uses files except [io.make_folders, io.lock, io.save_new]  // It replaces nothing.
+
   io.make_folders(dir)
   _lock = io.lock("{dir}/")
   io.save_new("{dir}/state", state_bytes(Office {
@@ -47,11 +49,20 @@ pub fn lock(dir: Path) -> io.Lock {
 }
 
 pub fn load(dir: Path) -> Office {
+  claim if succeeds {
+    last io.read(_, _) returned saved and identical(read_state(saved), some(result))
+  }
+
   saved = io.read("{dir}/state") catch io.Error { reason: :missing, .. } { fail Problem.missing }
   read_state(saved) else fail Problem.damaged
 }
 
-pub fn save(dir: Path, office: Office) { io.save("{dir}/state", state_bytes(office)) }
+pub fn save(dir: Path, office: Office) {
+  claim before io.save(_, saved, durable) { durable and read_state(saved) == office }
+  claim if succeeds { io.save returned _ }
+
+  io.save("{dir}/state", state_bytes(office))
+}
 
 fn state_bytes(office: Office) -> List<u8> {
   var out = bytes.encode(office)

@@ -51,6 +51,10 @@ pub fn decode(bytes: [u8], route: Route) -> Packet? {
     if is_sealed(bytes, packet_bytes(packet), route) { result == packet }
   }
 
+  claim if result is not none {
+    bytes.size >= checksum_size and is_sealed(bytes, bytes[..bytes.size - checksum_size], route)
+  }
+
   end = bytes.size - checksum_size
   if (try bytes.be32(end)) != crc.crc32(route.seed, bytes[..end]) { return none }
   read_packet(bytes[..end]) catch _ { return none }

@@ -18,6 +18,10 @@ pub type Receiver {
   arrived: Set<(Size, u32)> = Set(),
 }
   claim every method { @book.additions.starts_with(old @book.additions) }
+  // It never forgets a report, so none is counted twice.
+  claim every method {
+    every report in old @arrived { @arrived.has(report) }
+  }
 
 pub Receiver is Bytes
 
@@ -69,6 +73,11 @@ pub fn Receiver.has_arrived(self, serial: Size, text: [u8]) -> Bool {
 pub fn Receiver.receive(edit self, report: Report) -> List<u8>? {
   claim if fails or result is none { identical(self, old self) }
   claim if succeeds and result is some(text) { text == (old self).decode(report) }
+  claim if succeeds {
+    text = (old self).decode(report)
+    (result is none) == (old self).has_arrived(report.serial, text)
+      and @has_arrived(report.serial, text)
+  }
 
   text = @decode(report)
   if @has_arrived(report.serial, text) { return none }
