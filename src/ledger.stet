@@ -24,6 +24,12 @@ pub fn Ledger.times_sent(self, edition: Size) -> u32 { @attempts.get(edition) el
 
 // Charges for this attempt and any earlier ones, apart from those that are charged for already.
 pub fn Ledger.add_proposal(edit self, proposal: Proposal) {
+  claim every edition: Size {
+    was = (old self).times_sent(edition)
+    @times_sent(edition)
+      == if edition == proposal.edition.number { max(was, proposal.attempt) } else { was }
+  }
+
   charged = @times_sent(proposal.edition.number)
   if proposal.attempt <= charged { return }
   @proposal_bytes += proposal.size_of_attempts(proposal.attempt)
@@ -45,6 +51,9 @@ pub fn Balance.is_repaid(self) -> Bool { @saved >= @cost }
 
 // `edition` is the one that added the phrase.
 pub fn Ledger.balance(self, number: Size, phrase: Phrase, edition: Size) -> Balance {
+  // A phrase that has been sent is never shown as repaid for less than its own bytes.
+  claim if @times_sent(edition) >= 1 and result.is_repaid() { result.saved > phrase.size }
+
   account = @tally.account(number)
   cost = packet.entry_size(phrase) * @times_sent(edition)
   Balance { uses: account.uses, saved: account.saved, cost }

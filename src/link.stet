@@ -1,6 +1,6 @@
 // What holds between a sender and a receiver. This is only here to be proved and tested.
 import ./book { Book }
-import ./packet { Report, Route }
+import ./packet { Proposal, Report, Route, Stamp }
 import ./receiver { Receiver }
 import ./sender { Sender }
 
@@ -22,3 +22,53 @@ pub fn arrives_intact(take from: Sender, to: Receiver, route: Route, text: [u8])
   some(:report(report)) = packet.decode(sent, route) else return false
   to.decode(report) == text
 }
+
+// A sender and a receiver, and the proposals and acknowledgments that they've posted. Each of those
+// may arrive at any time, any number of times, or never. The claims hold at every moment.
+pub type Link {
+  from: Sender = Sender(),
+  to: Receiver = Receiver(),
+  proposals: List<Proposal> = [],
+  acknowledgments: List<Stamp> = [],
+}
+  // The receiver has no edition but the sender's, and has every one that reports may use.
+  claim @from.book.additions.starts_with(@to.book.additions)
+  claim @from.acknowledged <= @to.book.latest()
+
+  // It charges for each of its editions, and never for more attempts than the sender does.
+  claim every edition: Size {
+    charged = @to.ledger.times_sent(edition)
+    charged <= @from.ledger.times_sent(edition)
+      and if 1 <= edition <= @to.book.latest() { charged >= 1 }
+  }
+
+  claim every proposal in @proposals {
+    number = proposal.edition.number
+    1 <= number <= @from.book.latest()
+      and proposal.phrases == @from.book.additions[number - 1]
+      and proposal.attempt <= @from.ledger.times_sent(number)
+  }
+
+  claim every edition in @acknowledgments { edition.number <= @to.book.latest() }
+
+pub fn Link.new() -> Link { Link {} }
+
+pub fn Link.propose(edit self, reports: [List<u8>]) {
+  if @from.propose(reports) is some(offer) { @proposals.push(offer.proposal) }
+}
+
+pub fn Link.resend(edit self, edition: Size) { @proposals.push(@from.resend(edition)) }
+
+pub fn Link.deliver_proposal(edit self, at: Size) {
+  @acknowledgments.push(@to.accept(@proposals[at]))
+}
+
+pub fn Link.deliver_acknowledgment(edit self, at: Size) { @from.acknowledge(@acknowledgments[at]) }
+
+pub fn Link.send_report(edit self, text: [u8]) -> Report {
+  claim @to.book.reads(result, text)
+
+  @from.encode(text)
+}
+
+pub fn Link.deliver_report(edit self, report: Report) -> List<u8>? { @to.receive(report) }
