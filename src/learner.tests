@@ -69,6 +69,11 @@ test "a phrase isn't added if a shorter one does nearly as well" {
   expect expect_each_to_pay([], reports + reports) == [" leak\n".bytes, "pump".bytes]
 }
 
+test "each phrase pays on the sample reports, in a first edition and in a second" {
+  known = expect_each_to_pay([], supply_reports(3))
+  expect not expect_each_to_pay(known, supply_reports(6) + repair_reports(3)).is_empty()
+}
+
 test "each phrase of each edition spares more than it costs" (seed: u64) {
   var rng = random.new(seed), known = List<Phrase>()
   for _ in 0..3 {

@@ -56,3 +56,9 @@ test "only the same serial number with the same text is a duplicate" {
   expect receiver.receive(Report { ..report, pieces: [:literal("tea".bytes)] }) == "tea".bytes
   expect receiver.ledger.report_count == 3
 }
+
+test "a late report is credited in its own edition, though a later phrase overlaps its own" {
+  var receiver = holding(["rye flour", "ye flour"])
+  _ = receiver.receive(report_of(["rye flour"], [:phrase(0)]))
+  expect receiver.ledger.balance(0, "rye flour".bytes, 1).saved == 8
+}

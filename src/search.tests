@@ -47,6 +47,11 @@ test "it's exact where a literal's header grows, long before the phrase" {
   expect_exact_sizes(["abc".bytes, "bc".bytes], text)
 }
 
+test "a phrase that's only worth using at the start of a text is only missed there" {
+  text = concat([".".repeat(each(0, 1, 64)), "ab", ".".repeat(64)])
+  expect_exact_sizes(["ab".bytes], text)
+}
+
 test "a literal that takes a phrase's place may need a three-byte header" {
   found = Search(Trie(["abc".bytes]), concat([".".repeat(8191), "abc"])).sizes()
   expect (found.least, found.without(0)) == (2 + 8191 + 1, 3 + 8194)
