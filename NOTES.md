@@ -30,7 +30,7 @@
 - A phrase has at most 255 bytes. Longer boilerplate becomes several phrases.
 - A use of a phrase saves its text, less its number and the header of any literal that follows. But
   in each report, a phrase is credited with no more than the report would have grown without it.
-  So where phrases overlap, their credits add up to less than the link was spared.
+  Credits that an earlier version saved without that limit stay as they are.
 - A phrase's cost in `status` is its entry times the number of attempts to send it, lost ones
   included. The receiver only knows of those up to the latest that has arrived. It's repaid once it
   has saved at least that. Copies that are carried again by hand, and acknowledgments, aren't in the

@@ -38,6 +38,9 @@ The last command prints what each phrase has saved and cost, in bytes:
     From bergen to aurora: the latest edition here is 0
     0 reports, 0 bytes as 0. Proposals took 0, so the link is 0 bytes ahead
 
+A phrase only gets credit for bytes that the other phrases couldn't have saved in its place. So where
+phrases overlap, the `saved` column adds up to less than the reports shrank by.
+
 The shore can propose and encode too, with a dictionary of its own. `decode PACKET` prints a report
 and records nothing. `encode` and `decode` take `-` for standard input. The exit code is 1 if a
 packet or a request is refused, and 2 for trouble with the command line or a file.
@@ -51,31 +54,57 @@ packet or a request is refused, and 2 for trouble with the command line or a fil
 | The offices' editions differ, as after the sender is restored from an old backup | Reports still work in the last edition that they share. To learn more phrases, make new folders at both ends, and keep the old ones for late reports. |
 
 Studying a year of daily reports (1 MB) takes about a second, and 27 MB takes about 25 seconds and
-450 MB of memory. Packets are checksummed against accidents, but aren't encrypted or signed.
+450 MB of memory. To encode or receive a report takes up to a fifth of a second and 30 MB for each
+megabyte. Packets are checksummed against accidents, but aren't encrypted or signed.
 
 ## What's proved
 
-- A report is only posted in the edition that's recorded as acknowledged, and that record only
-  advances to an edition whose number and fingerprint an acknowledgment has matched.
-- A report's packet decodes to exactly the bytes that were encoded, at any office that holds the
-  sender's acknowledged editions, however many more it has accepted since. This rests on a check at
-  run time that each phrase the search finds really matches the text.
-- No command changes or drops an edition that it has loaded. A proposal or an acknowledgment is
-  only posted after the state that holds its edition has been saved.
-- Each proposed phrase's estimated saving on the past reports is more than its bytes in the
-  proposal, and the whole edition's is more than the proposal and its acknowledgment. Every run
-  measures this and drops what falls short. The measuring itself is only tested.
+Of the commands themselves:
+
+- **Only acknowledged editions are used.** A report is only posted in the edition that's saved as
+  acknowledged, and that only advances to an edition whose number and fingerprint a received
+  acknowledgment has matched.
+- **Reports arrive byte for byte.** The packet that `encode` writes spells exactly the file that it
+  read. At an office that holds the same edition, however many more it has accepted since, `decode`
+  prints exactly that text and `receive` writes it out, unless it's recorded as having arrived.
+  Neither refuses the packet. That the two offices hold the same edition is proved below.
+- **Editions are kept.** No command changes or drops an edition that it has loaded, and the bytes
+  that are saved read back as the same office. A proposal or an acknowledgment is only posted after
+  an edition with exactly the proposed phrases has been saved.
+- **A new edition has passed the test of paying for itself,** on the reports that `propose` read.
+  Each phrase's estimated saving is more than its bytes in the proposal, and the whole edition's is
+  more than the first proposal and its acknowledgment. The proof stops at the estimates: that they
+  are right is only tested.
+- **A refused packet changes nothing.** A packet is only taken if its checksum is right for the two
+  offices' names. One that's refused writes no file, and nor does `decode`.
+
+Of a sender and a receiver in memory, whose packets may arrive late, twice or never, but undamaged,
+and neither of which is restored from a backup:
+
+- The receiver holds every edition that reports use, and no edition that the sender doesn't.
+- It charges each of its editions for at least one attempt, and never for more than the sender does.
+
+## What's checked on every run
+
+- Each phrase that the search picks really matches the text, or `encode` stops without posting. The
+  proof of byte for byte rests on this.
+- `propose` measures the phrases that it found, and drops those that fall short until none does.
 
 ## What's only tested
 
 - The mix of phrases and literals is the cheapest (against a slow search), and useful phrases are
   found.
+- Each proposed phrase spares the past reports more bytes than it costs, in a first edition and in
+  later ones that overlap it. No phrase is credited with more than the reports would have grown
+  without it, and all together with no more than the link was spared. These are against the slow
+  search too, with the other phrases keeping their numbers.
 - Over a link that repeats and reorders packets, and loses some for good, no report is delivered
   twice. The sender's ledger has every report and proposal that it sent. The receiver's has the
   reports that arrived, and each edition's attempts up to the latest that arrived. So the ledgers
   differ while a report or an edition's last attempt is missing, and are the same once it arrives.
 - Damaged and misaddressed packets, and those from another dictionary, are refused. This relies on
-  32-bit checksums and fingerprints.
-- Phrases aren't credited with more bytes than they spared the link.
-- The files: state survives kills, power cuts and disk errors, and commands that run at the same
-  time take turns.
+  32-bit checksums and fingerprints. So are malformed ones whose checksum is right.
+- Which files `propose` studies, that `receive` goes through all of its packets, and the tables that
+  are printed.
+- The files: each is written under the right name, no report replaces another, state survives kills,
+  power cuts and disk errors, and commands that run at the same time take turns.

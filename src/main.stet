@@ -67,6 +67,7 @@ claim before sender.Sender.acknowledge(_, edition) {
   last packet.decode(_, _) returned some(:acknowledgment(heard)) and heard == edition
 }
 
+// Nor can a command get around that by saving another sender.
 claim before folder.save(_, now) {
   last folder.load(_) returned was
     and (now.sender.acknowledged == was.sender.acknowledged

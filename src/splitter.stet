@@ -9,6 +9,7 @@ pub fn split(search: Search) -> List<Piece> {
   phrases = search.trie.phrases
   var found = List<Piece>(), at = 0
   while at < text.size {
+    // The pieces so far spell the text so far.
     invariant 0 <= at <= text.size and pieces.spells(found, phrases, text[..at])
 
     match search.step(at) {
