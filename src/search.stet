@@ -38,12 +38,14 @@ pub fn Search.new(trie: Trie, text: [u8]) -> Search {
 pub fn Search.step(self, at: Size) -> Step { @cheapest(at, none).0 }
 
 // Returns the step, and the cost of the text with it. In a tie, a literal beats a phrase, and a
-// long literal or a short phrase beats another.
-inline fn Search.cheapest(self, at: Size, without: Size?) -> (Step, Int) {
+// long literal or a short phrase beats another. But a caller that knows that nothing costs less
+// than `floor` gets the first phrase that reaches it.
+inline fn Search.cheapest(self, at: Size, without: Size?, floor: Int = 0) -> (Step, Int) {
   var step = Step.literal(at + 1), best = Int.max_value(), found = @matches[at]
   while found is some(number) {
     cost = pieces.code_size(number) + @places[at + @trie.phrases[number].size].cost
     if cost <= best and Size(number) != without { (step, best) = (:phrase(number), cost) }
+    if best == floor { return (step, best) }
     found = @trie.next_match(number)
   }
 
@@ -57,8 +59,10 @@ inline fn Search.cheapest(self, at: Size, without: Size?) -> (Step, Int) {
   (step, best)
 }
 
+// Leaving a phrase out never lowers a cost, so the one that's there already is a floor. In padding,
+// where hundreds of phrases match, the first of them usually reaches it.
 fn Search.place(self, at: Size, without: Size?) -> Place {
-  cost = @cheapest(at, without).1
+  cost = @cheapest(at, without, floor: @places[at].cost).1
   var farther = at + 1
   while farther < @places.size and (farther - at) + @places[farther].cost >= cost {
     farther = @places[farther].farther
