@@ -194,6 +194,13 @@ test "a report that's named twice is studied once" with scenarios {
   })
 }
 
+test "a report that's nearly all padding is worth an edition" with scenarios {
+  with_offices(() => {
+    write_file("wide", List.filled_by(80, row => "{row}" + " ".repeat(300 + row % 40)).join(""))
+    expect output_of("ship propose wide").ends_with("send outbox/proposal-1.pkt\n")
+  })
+}
+
 test "both offices see the same balance for each phrase" with scenarios {
   with_offices(() => {
     agree_on_water()
