@@ -90,3 +90,47 @@ test "each phrase pays, whichever are known already" (
 }
 
 type Wording = List<Word> where 1 <= it.size <= 8
+
+// ## Nothing that plainly pays is missed
+
+// The most that one stretch of the first report would save as the only phrase, less its entry. This
+// is worked out by counting, and supposes that each use takes a number and a long header.
+fn best_single_gain(reports: [Text]) -> Int {
+  var best = 0
+  for start in 0..reports[0].size by 5 {
+    for size in [8, 16, 32, 64, 128] {
+      phrase = reports[0].slice(start, start + size) else continue
+      best = max(best, reports.sum(report => report.count(phrase)) * (size - 3) - (size + 2))
+    }
+  }
+
+  best
+}
+
+// Each of these gives many repeats that can stand in for each other.
+type Overlap = padding | leaders | excerpts
+
+fn Overlap.wording(self, from: Int, to: Int) -> Text {
+  match self {
+    :padding => " ".repeat(to - from)
+    :leaders => ". ".repeat((to - from) / 2)
+    :excerpts => List.filled_by((to - from) / 4, at => "w{from / 4 + at}").join(" ")
+  }
+}
+
+test "what's learned gains at least three quarters of what any one phrase would" (
+  overlap: Overlap,
+  seed: u64,
+) {
+  var rng = random.new(seed), reports = List<Text>()
+  (shortest, spread) = (20 + rng.below(280), 1 + rng.below(60))
+  for _ in 0..(5 + rng.below(20)) {
+    wording = overlap.wording(rng.below(spread), spread + shortest + rng.below(spread))
+    for _ in 0..2 { reports.push("{reports.size}:{wording}{reports.size}") }
+  }
+
+  texts = reports.map(report => copy report.bytes)
+  added = study([], texts).added
+  gain = saving([], added, texts) - added.sum(phrase => packet.entry_size(phrase))
+  expect gain * 4 >= best_single_gain(reports) * 3
+}
