@@ -2,7 +2,7 @@
 import ./packet
 import ./pieces { Phrase }
 import ./repeats
-import ./savings { Tally }
+import ./savings { Account, Tally }
 import ./search { Search }
 import ./splitter
 import ./trie { Trie }
@@ -47,14 +47,13 @@ pub fn study(known: [Phrase], reports: [List<u8>]) -> Findings {
   claim each_pays(result.added, known.size, result.tally)
 
   candidates = find_candidates(known, reports)
-  var added = paying(candidates, known.size, estimate(known, candidates, reports))
+  var added = thinned(known, candidates, estimate(known, candidates, reports))
 
   // Dropping or renumbering a phrase changes what the others save, so they're all measured again.
   loop {
     tally = estimate(known, added, reports)
-    kept = paying(added, known.size, tally)
-    if kept.size == added.size { return Findings { added, tally } }
-    added = kept
+    if all_pay(added, known.size, tally) { return Findings { added, tally } }
+    added = thinned(known, added, tally)
   }
 }
 
@@ -85,18 +84,43 @@ fn literals(phrases: [Phrase], reports: [List<u8>]) -> List<List<u8>> {
   found
 }
 
-// Returns the phrases that pay for themselves. The most used come first, for the shortest numbers.
-fn paying(added: [Phrase], known_count: Size, tally: Tally) -> List<Phrase> {
-  claim if result.size == added.size { each_pays(added, known_count, tally) }
+fn pays(phrase: Phrase, account: Account) -> Bool { account.saved > packet.entry_size(phrase) }
 
-  var kept = List<(Int, Phrase)>()
+fn all_pay(added: [Phrase], known_count: Size, tally: Tally) -> Bool {
+  claim if result { each_pays(added, known_count, tally) }
+
   for at, phrase in added {
-    invariant if kept.size == at { each_pays(added[..at], known_count, tally) }
+    invariant each_pays(added[..at], known_count, tally)
 
-    account = tally.account(known_count + at)
-    if account.saved > packet.entry_size(phrase) { kept.push((account.uses, phrase)) }
+    if not pays(phrase, tally.account(known_count + at)) { return false }
   }
 
-  kept.sort_by_int(((uses, _)) => -uses)
-  kept.map(((_, phrase)) => phrase)
+  true
+}
+
+// Drops phrases that don't pay, and puts the most used first, for the shortest numbers.
+//
+// A phrase may fall short only because shorter ones can stand in for it, as with runs of spaces. If
+// those are dropped, it stays to be measured again. The shortest that doesn't pay always goes.
+fn thinned(known: [Phrase], added: [Phrase], tally: Tally) -> List<Phrase> {
+  index = Trie(known + added)
+  numbers = List.filled_by(added.size, at => Size(known.size + at))
+  var dropped = Set<Size>()
+  for number in numbers.sorted_by(number => index.phrases[number].size) {
+    if pays(index.phrases[number], tally.account(number)) { continue }
+    if not has_lost_stand_ins(number, index, dropped) { dropped.add(number) }
+  }
+
+  var kept = numbers.filter(number => not dropped.has(number))
+  kept.sort_by_int(number => -tally.account(number).uses)
+  kept.map(number => index.phrases[number])
+}
+
+// Whether the other phrases take more bytes to spell this one, now that some are dropped.
+fn has_lost_stand_ins(number: Size, index: Trie, dropped: Set<Size>) -> Bool {
+  phrase = index.phrases[number]
+  parts = index.found_in(phrase).filter(part => part != number)
+  left = parts.filter(part => not dropped.has(part))
+  encoded_size(left.map(part => index.phrases[part]), [phrase])
+    > encoded_size(parts.map(part => index.phrases[part]), [phrase])
 }

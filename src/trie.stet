@@ -73,3 +73,17 @@ pub fn Trie.longest_matches(self, text: [u8]) -> List<u32?> {
 
 // Wherever phrase `number` matches, this is the next one that does, from longest to shortest.
 pub fn Trie.next_match(self, number: u32) -> u32? { @shorter[number] }
+
+// The numbers of all the phrases that occur in a text.
+pub fn Trie.found_in(self, text: [u8]) -> Set<Size> {
+  var numbers = Set<Size>()
+  for longest in @longest_matches(text) {
+    var found = longest
+    while found is some(number) and not numbers.has(number) {
+      numbers.add(number)
+      found = @next_match(number)
+    }
+  }
+
+  numbers
+}

@@ -19,3 +19,11 @@ test "every match is found, longest first" (words: List<Short>, letters: List<Le
     expect found == expected.sorted_by(number => (-phrases[number].size, -number))
   }
 }
+
+test "the phrases in a text are found" (words: List<Short>, letters: List<Letter>) {
+  phrases = words.map(word => Phrase(word.map(letter => u8(letter))))
+  text = letters.map(letter => u8(letter))
+  numbers = List.filled_by(phrases.size, number => Size(number))
+  expect Trie(phrases).found_in(text)
+    == Set.of(numbers.filter(number => text.contains(phrases[number])))
+}
