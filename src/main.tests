@@ -88,6 +88,21 @@ test "after a restore, a report doesn't replace one that has its number" with sc
   })
 }
 
+test "after a restore, a report isn't lost because its text has another's CRC" with scenarios {
+  with_offices(() => {
+    backup = contents("ship/state")
+    expect crc.crc32(0, "plumless") == crc.crc32(0, "buckeroo")
+    for text in ["plumless", "buckeroo"] {
+      write_file("ship/state", backup)
+      write_file("note", text)
+      _ = output_of("ship encode note")
+    }
+
+    _ = output_of("shore receive ship/outbox/report-1.pkt ship/outbox/report-1-2.pkt")
+    expect read_file("shore/inbox/report-1-2.txt") == "buckeroo"
+  })
+}
+
 test "an office is made once, and has to be there and whole" with scenarios {
   with_offices(() => {
     expect run_command("ship init --name a --peer b")
