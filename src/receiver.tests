@@ -62,3 +62,30 @@ test "a late report is credited in its own edition, though a later phrase overla
   _ = receiver.receive(report_of(["rye flour"], [:phrase(0)]))
   expect receiver.ledger.balance(0, "rye flour".bytes, 1).saved == 8
 }
+
+// With few numbers and texts, they often come round again. A sealed text ends with its own CRC-32,
+// as some loggers' files do, and so it has the same CRC as every other.
+data Arrival { serial: Small, letters: Letters, is_sealed: Bool }
+
+type Small = Int where 1 <= it <= 2
+type Letters = List<Small> where it.size <= 2
+
+fn Arrival.text(self) -> List<u8> {
+  text = @letters.map(letter => u8(letter))
+  if @is_sealed { concat([text, crc.crc32(0, text).le_bytes()]) } else { text }
+}
+
+test "a report is delivered unless its number and its very text have come before" (
+  arrivals: List<Arrival>,
+) {
+  var receiver = Receiver(), seen = Set<(Int, List<u8>)>()
+  for arrival in arrivals {
+    text = arrival.text()
+    report = Report { edition: Book().stamp(0), serial: arrival.serial, pieces: [:literal(text)] }
+    delivery = receiver.receive(report)
+    if seen.has((arrival.serial, text)) { expect delivery is none } else { expect delivery == text }
+    seen.add((arrival.serial, text))
+  }
+
+  expect receiver.ledger.report_count == seen.size
+}
