@@ -1,4 +1,5 @@
 // These tests run the real main on a simulated machine, which has both offices' folders.
+import codec
 import crc
 import server/scenarios {
   CommandResult, check_all_or_nothing, check_concurrent, read_file, read_file_bytes, remove_file,
@@ -100,6 +101,23 @@ test "after a restore, a report isn't lost because its text has another's CRC" w
 
     _ = output_of("shore receive ship/outbox/report-1.pkt ship/outbox/report-1-2.pkt")
     expect read_file("shore/inbox/report-1-2.txt") == "buckeroo"
+  })
+}
+
+// The shore's state after the note has arrived, from the version that recorded it by its CRC.
+const earlier_state = "84dc0cdf303a745cb783ac4bf0f220fd8190dc60861d18731bc31d997d2abb40c50d"
+  + "6000816bb9601819016162011b93ef1cd64662657267656e83ac4beed4f0f28190dc6000"
+  + "861d18731bc31d997d2abb40c5006000816bb9600000466175726f72611ff4fc98"
+
+test "a report that an earlier version recorded isn't delivered again" with scenarios {
+  with_offices(() => {
+    write_file("shore/state", codec.from_hex(earlier_state) else panic("the sample is hex"))
+    for _ in 1..=2 { _ = output_of("ship encode note") }
+    expect output_of("shore receive ship/outbox/report-2.pkt ship/outbox/report-1.pkt") == """
+      report 2 in edition 0, 13 bytes: read inbox/report-2.txt
+      report 1 has arrived before
+
+      """
   })
 }
 

@@ -1,6 +1,7 @@
 // The half of an office that accepts editions and decodes reports.
 import bytes { Bytes }
 import crc
+import sha256
 import ./book { Book }
 import ./ledger { Ledger }
 import ./packet { Proposal, Report, Stamp }
@@ -13,14 +14,17 @@ pub type Receiver {
   pub readonly book: Book = Book(),
   pub readonly ledger: Ledger = Ledger(),
 
-  // Each report's serial number and the checksum of its text. The number alone won't do, since a
+  // Each report's serial number and the SHA-256 of its text. The number alone won't do, since a
   // sender uses it again after it's restored from a backup.
+  digests: Set<(Size, [u8; 32])> = Set(),
+
+  // The reports that an earlier version recorded, by their CRC-32. None is added.
   arrived: Set<(Size, u32)> = Set(),
 }
   claim every method { @book.additions.starts_with(old @book.additions) }
   // It never forgets a report, so none is counted twice.
   claim every method {
-    every report in old @arrived { @arrived.has(report) }
+    @arrived == old @arrived and every report in old @digests { @digests.has(report) }
   }
 
 pub Receiver is Bytes
@@ -66,7 +70,7 @@ pub fn Receiver.decode(self, report: Report) -> List<u8> {
 }
 
 pub fn Receiver.has_arrived(self, serial: Size, text: [u8]) -> Bool {
-  @arrived.has((serial, crc.crc32(0, text)))
+  @digests.has((serial, sha256.sha256(text))) or @arrived.has((serial, crc.crc32(0, text)))
 }
 
 // Decodes a report and enters it in the ledger. Returns none if it has arrived before.
@@ -82,7 +86,7 @@ pub fn Receiver.receive(edit self, report: Report) -> List<u8>? {
   text = @decode(report)
   if @has_arrived(report.serial, text) { return none }
 
-  @arrived.add((report.serial, crc.crc32(0, text)))
+  @digests.add((report.serial, sha256.sha256(text)))
   index = Trie(@book.phrases(report.edition.number))
   @ledger.add_report(report, Search(index, text))
   text
