@@ -51,7 +51,7 @@ packet or a request is refused, and 2 for trouble with the command line or a fil
 | A proposal or its acknowledgment is lost | Run `phrasebook ship resend`. Until it's acknowledged, reports use the edition before. |
 | The ship shows a higher cost for edition 1's phrases than the shore does | The last resend was lost, and an earlier attempt was acknowledged. No harm is done. `phrasebook ship resend 1` makes them agree, at the cost of one more attempt. |
 | The shore says that edition 1 is missing | Run `phrasebook ship resend 1`, and then receive the report again. |
-| The offices' editions differ, as after the sender is restored from an old backup | Reports still work in the last edition that they share. To learn more phrases, make new folders at both ends, and keep the old ones for late reports. |
+| The offices' editions differ, as after the sender is restored from an old backup | Reports still work in the last edition that they share. To learn more phrases, make new folders at both ends, with a new name for one office (`aurora-2`), so that they refuse the old packets. Keep the old folders for late reports. |
 
 Studying a year of daily reports (1 MB) takes about a second, and 27 MB takes about 25 seconds and
 450 MB of memory. To encode or receive a report takes up to a fifth of a second and 30 MB for each

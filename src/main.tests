@@ -220,6 +220,23 @@ test "an office that has lost an edition gets it again" with scenarios {
   })
 }
 
+test "offices that start over under a new name aren't caught by a late proposal" with scenarios {
+  with_offices(() => {
+    _ = output_of(propose_water)
+    _ = output_of("ship encode note")
+    _ = output_of("ship2 init --name aurora-2 --peer bergen")
+    _ = output_of("shore2 init --name bergen --peer aurora-2")
+    late = "ship/outbox/proposal-1.pkt"
+    expect run_command("shore2 receive {late}") == complaint(1, "{late}: {unreadable}")
+
+    _ = output_of("ship2 propose pump1 pump2 pump3")
+    _ = output_of("shore2 receive ship2/outbox/proposal-1.pkt")
+    expect output_of("ship2 receive shore2/outbox/ack-1.pkt")
+      == "edition 1 is acknowledged: reports use edition 1\n"
+    expect output_of("shore decode ship/outbox/report-1.pkt") == "All is well.\n"
+  })
+}
+
 test "a report that's named twice is studied once" with scenarios {
   with_offices(() => {
     expect output_of("ship propose water1 ./water1 water1")
