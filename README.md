@@ -43,7 +43,8 @@ phrases overlap, the `saved` column adds up to less than the reports shrank by.
 
 The shore can propose and encode too, with a dictionary of its own. `decode PACKET` prints a report
 and records nothing. `encode` and `decode` take `-` for standard input. The exit code is 1 if a
-packet or a request is refused, and 2 for trouble with the command line or a file.
+packet or a request is refused, and 2 for trouble with the command line or a file. With 101 or 141,
+the output was lost but the work may be done, so look in the outbox before you encode again.
 
 | If | Then |
 |-|-|
@@ -54,8 +55,9 @@ packet or a request is refused, and 2 for trouble with the command line or a fil
 | The offices' editions differ, as after the sender is restored from an old backup | Reports still work in the last edition that they share. To learn more phrases, make new folders at both ends, with a new name for one office (`aurora-2`), so that they refuse the old packets. Keep the old folders for late reports. |
 
 Studying a year of daily reports (1 MB) takes about a second, and 27 MB takes about 25 seconds and
-450 MB of memory. To encode or receive a report takes up to a fifth of a second and 30 MB for each
-megabyte. Packets are checksummed against accidents, but aren't encrypted or signed.
+450 MB of memory. Text that's mostly padding or rows of zeros takes up to 15 seconds a megabyte. To
+encode or receive a report takes up to about a third of a second and 30 MB for each megabyte.
+Packets are checksummed against accidents, but aren't encrypted or signed.
 
 ## What's proved
 
@@ -67,7 +69,8 @@ Of the commands themselves:
 - **Reports arrive byte for byte.** The packet that `encode` writes spells exactly the file that it
   read. At an office that holds the same edition, however many more it has accepted since, `decode`
   prints exactly that text and `receive` writes it out, unless it's recorded as having arrived.
-  Neither refuses the packet. That the two offices hold the same edition is proved below.
+  Neither refuses the packet. That the two offices hold the same edition is proved below, unless
+  one is restored from a backup. Then it rests on a 32-bit fingerprint (see NOTES.md).
 - **Editions are kept.** No command changes or drops an edition that it has loaded, and the bytes
   that are saved read back as the same office. A proposal or an acknowledgment is only posted after
   an edition with exactly the proposed phrases has been saved.
@@ -92,8 +95,10 @@ and neither of which is restored from a backup:
 
 ## What's only tested
 
-- The mix of phrases and literals is the cheapest (against a slow search), and useful phrases are
-  found.
+- The mix of phrases and literals is the cheapest (against a slow search).
+- Useful phrases are found. On padded and overlapping text, an edition gains at least three quarters
+  of what the best single phrase in a sample would.
+- A report is only taken for a duplicate if its number and its text have arrived before.
 - Each proposed phrase spares the past reports more bytes than it costs, in a first edition and in
   later ones that overlap it. No phrase is credited with more than the reports would have grown
   without it, and all together with no more than the link was spared. These are against the slow
