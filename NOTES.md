@@ -1,9 +1,9 @@
 # Notes
 
 ## Open questions
-- **May packets change, to be safe after the sender is restored from a backup?** They're kept as they
-  are, which leaves two risks. A stronger fingerprint and a random id in each report would end both,
-  at a few bytes a packet.
+- **May packets change, to be safe after the sender is restored from a backup?** They're kept as
+  they are, which leaves two risks. A stronger fingerprint and a random id in each report would end
+  both, at a few bytes a packet.
   - If a new edition has the same CRC-32 as a forgotten one, and the old acknowledgment arrives,
     reports decode to the wrong text without warning. That's one chance in four billion for ordinary
     text, but certain for phrases of the same size that each end with their own CRC-32.

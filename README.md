@@ -96,8 +96,8 @@ and neither of which is restored from a backup:
 ## What's only tested
 
 - The mix of phrases and literals is the cheapest (against a slow search).
-- Useful phrases are found. On padded and overlapping text, an edition gains at least three quarters
-  of what the best single phrase in a sample would.
+- Useful phrases are found. Where padding or wording repeats, an edition gains at least three
+  quarters of what the best single phrase in a sample would.
 - A report is only taken for a duplicate if its number and its text have arrived before.
 - Each proposed phrase spares the past reports more bytes than it costs, in a first edition and in
   later ones that overlap it. No phrase is credited with more than the reports would have grown
