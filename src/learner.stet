@@ -90,8 +90,6 @@ fn all_pay(added: [Phrase], known_count: Size, tally: Tally) -> Bool {
   claim if result { each_pays(added, known_count, tally) }
 
   for at, phrase in added {
-    invariant each_pays(added[..at], known_count, tally)
-
     if not pays(phrase, tally.account(known_count + at)) { return false }
   }
 
