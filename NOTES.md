@@ -1,24 +1,10 @@
 # Notes
 
 ## Open questions
-- **May packets change, to be safe after the sender is restored from a backup?** They're kept as
-  they are, which leaves two risks. A stronger fingerprint and a random id in each report would end
-  both, at a few bytes a packet.
-  - If a new edition has the same CRC-32 as a forgotten one, and the old acknowledgment arrives,
-    reports decode to the wrong text without warning. That's one chance in four billion for ordinary
-    text, but certain for phrases of the same size that each end with their own CRC-32.
-  - A new report with the same number and text as a forgotten one is taken for a duplicate.
-- **What is a phrase's "transmission cost"?** It's taken to be the bytes of its own entry in a
-  proposal. The packet around the entries and the acknowledgment are charged to the edition, which
-  has to pay for itself as a whole too.
-- **What has a phrase "saved", if others overlap it?** It's taken to be at most what the reports
-  would have grown by without that phrase, with all the others kept under the same numbers. So a
-  later edition can stop a much-used phrase from being repaid, and a two-byte phrase before a long
-  literal can show a loss. The alternative is to ignore later editions when crediting a phrase.
-- **Does the shore office get a say in an edition?** The spec only has it acknowledge. So it accepts
-  every proposal that follows on from the editions that it holds.
-- **Who carries the packets?** The spec names no transport, so packets are files, and the command
-  opens no connection. Checksums catch accidents. Nothing is encrypted or signed.
+- **May an arrival that's only recorded by its CRC-32 confirm a report?** The first version recorded
+  them so, and `receive` takes a report with that number and CRC for a duplicate. A receipt says the
+  same, or the report could never be confirmed. If a restore reuses such a number, a different text
+  is wrongly confirmed one time in four billion, but always if both texts end with their own CRC-32.
 
 ## Rules that must always hold
 1. My report only uses an edition that the other office has acknowledged.
@@ -30,8 +16,17 @@
    nothing.
 6. The ledger never says that phrases saved more than they did, and a packet that arrives twice
    counts once.
+7. A report stays kept until that very text has been delivered at the other office, even if a
+   restore made me reuse its number (barring a chance of one in four billion).
+8. However often I repeat a report, it's delivered once and counted once.
+9. Once the link works, a query, its receipt and a `repeat` deliver every unconfirmed report.
+10. A query and its receipt together take at most 40 bytes, plus 14 for each report asked about.
+11. Existing packets keep their bytes, and existing offices still open.
 
 ## Other rules
+- A phrase's transmission cost is the bytes of its own entry in a proposal. The packet around the
+  entries and the acknowledgment are charged to the edition, which has to pay for itself as a whole.
+- An office accepts every proposal that follows on from the editions that it holds.
 - Editions only add phrases. None is retired, and a proposal can't be withdrawn.
 - Only one edition waits for its acknowledgment at a time, and `propose` is refused until it comes.
 - `propose` studies just the files that it's given, and a file that's named twice counts once.
@@ -40,7 +35,8 @@
 - Phrases are made of whole words, and a run of one ASCII character is one word. So padding is only
   learned once some width of it occurs twice, which a handful of rows may not give.
 - A use of a phrase saves its text, less its number and the header of any literal that follows. But
-  in each report, a phrase is credited with no more than the report would have grown without it.
+  in each report, a phrase is credited with no more than the report would have grown without it. So a
+  later edition can stop a much-used phrase from being repaid, and a two-byte phrase can show a loss.
   Credits that an earlier version saved without that limit stay as they are.
 - A phrase's cost in `status` is its entry times the number of attempts to send it, lost ones
   included. The receiver only knows of those up to the latest that has arrived. It's repaid once it
@@ -51,8 +47,23 @@
 - A report is a duplicate if its serial number and its text have both arrived before. One that
   shares only its number with a file that's still in the tray is named like report-7-2.txt. Texts are
   compared by SHA-256, or by CRC-32 where an earlier version recorded the first.
-- outbox/ and inbox/ can't be links that lead out of the office's folder.
+- outbox/, inbox/ and unconfirmed/ can't be links that lead out of the office's folder.
 - If `encode` or `receive` is interrupted, the report may be in its tray and not yet in the ledger.
   Running the same command next finishes the work, under the same number.
 - If `propose` is interrupted after it has saved the edition, `resend` posts it, and the attempt
   that never left is charged too.
+- Reports that were encoded before `encode` kept them are never unconfirmed.
+- A report that was refused, or only read by `decode`, hasn't arrived. Nor has one whose number
+  arrived with another text. But the receiver's `Missing:` line goes by numbers alone, from 1 up to
+  the highest in any report or query that it has taken.
+- A query that comes twice is answered afresh, and the new receipt replaces the old in the outbox.
+- Receipts count however late or often they come, and what's confirmed stays so. A receipt doesn't
+  mark a report as missing if that was repeated after the query was made.
+- A receipt is refused unless this office made a query with that number about those very reports.
+  So is one for a query that a restore made it forget.
+- `repeat` posts each report once, in rising order. If a number isn't kept, it posts nothing, and
+  names the lowest such. If a kept copy is lost or damaged, it posts the others, and exits with 2.
+- "Repeats and queries took" leaves out receipts. None of the three is in any other figure.
+- Counts have thousands commas, and the numbers of reports and queries don't.
+- If `query` or `repeat` is interrupted, its packets may be in the outbox and not yet recorded.
+  Running the same command next finishes the work.
