@@ -3,10 +3,10 @@
 // A command may be killed between writing the state and writing a tray, so the order matters. A
 // report goes in its tray first, so that running the command again can't lose it or number it
 // twice. An edition goes in the state first, so that the other office never relies on one that's
-// forgotten.
+// forgotten. A report's copy is on disk for as long as the state says that it's kept.
 import ./display { byte_count }
 import ./folder { Office }
-import ./packet { Packet, Proposal, Report, Stamp }
+import ./packet { Label, Proposal, Report, Stamp }
 import ./refusal { Refusal }
 
 pub fn init(dir: Path, name: Str, peer: Str) -> Text {
@@ -43,9 +43,12 @@ pub fn encode(dir: Path, text: [u8]) -> Text {
   _lock = folder.lock(dir)
   var office = folder.load(dir)
   report = office.sender.encode(text)
+  sent = packet.encode(:report(report), office.outgoing())
+  kept = office.backlog.keep(Label.of(report.serial, text), sent)
+  folder.keep(dir, kept, sent)
   name = folder.post(dir, office, :report(report))
   folder.save(dir, office)
-  sizes = "{byte_count(text.size)} as {Packet.report(report).size().with_commas()}"
+  sizes = "{byte_count(text.size)} as {sent.size.with_commas()}"
   "report {report.serial} in edition {report.edition.number}, {sizes}: send {name}"
 }
 

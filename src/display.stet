@@ -1,12 +1,14 @@
 // The tables that commands print.
 import printf
 import unicode
+import ./backlog { Backlog }
 import ./book { Book }
 import ./folder { Office }
 import ./ledger { Ledger }
 import ./packet
 import ./pieces { Phrase }
 import ./sender { Offer }
+import ./spans { Span }
 
 pub fn byte_count(size: Int) -> Text { size.with_noun("byte", "bytes") }
 
@@ -60,18 +62,28 @@ pub fn status(office: Office) -> Text {
   name = printf.replace_control_chars(office.name)
   peer = printf.replace_control_chars(office.peer)
   "From {name} to {peer}: reports use edition {sender.acknowledged}{waiting}\n"
-    + traffic(sender.book, sender.ledger)
+    + totals(sender.ledger)
+    + backlog_lines(office.backlog)
+    + balances(sender.book, sender.ledger)
     + "\nFrom {peer} to {name}: the latest edition here is {receiver.book.latest()}\n"
-    + traffic(receiver.book, receiver.ledger)
+    + totals(receiver.ledger)
+    + balances(receiver.book, receiver.ledger)
 }
 
-fn traffic(book: Book, ledger: Ledger) -> Text {
+fn totals(ledger: Ledger) -> Text {
   net = ledger.text_bytes - ledger.report_bytes - ledger.proposal_bytes
   reports = ledger.report_count.with_noun("report", "reports")
   "{reports}, {byte_count(ledger.text_bytes)} as {ledger.report_bytes.with_commas()}. "
     + "Proposals took {ledger.proposal_bytes.with_commas()}, "
     + "so the link is {byte_count(net.abs())} {if net < 0 { "behind" } else { "ahead" }}\n"
-    + balances(book, ledger)
+}
+
+fn backlog_lines(backlog: Backlog) -> Text {
+  number_line("Unconfirmed", spans.of(backlog.unconfirmed()))
+}
+
+fn number_line(title: Str, numbers: [Span]) -> Text {
+  if numbers.is_empty() { "" } else { "{title}: {spans.text(numbers)}\n" }
 }
 
 fn balances(book: Book, ledger: Ledger) -> Text {

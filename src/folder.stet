@@ -1,11 +1,13 @@
 // An office's folder. Nothing else writes files.
 //
-//     state     the editions and ledgers of both directions
-//     outbox/   packets for the link to carry to the other office
-//     inbox/    the reports that have arrived
+//     state         the editions and ledgers of both directions, and the backlog
+//     outbox/       packets for the link to carry to the other office
+//     inbox/        the reports that have arrived
+//     unconfirmed/  a copy of the packet of each report in the backlog
 import bytes { Bytes }
 import crc
 import io
+import ./backlog { Backlog, Kept }
 import ./packet { Packet, Route }
 import ./receiver { Receiver }
 import ./sender { Sender }
@@ -16,6 +18,7 @@ pub data Office {
   peer: Text,
   sender: Sender = Sender(),
   receiver: Receiver = Receiver(),
+  backlog: Backlog = Backlog(),
 }
 
 Office is Bytes { is_saved = true }
@@ -102,6 +105,13 @@ pub fn deliver(dir: Path, serial: Size, text: [u8]) -> Text {
 
   add_report_file(dir, "inbox", serial, "txt", text)
 }
+
+pub fn keep(dir: Path, report: Kept, sent: [u8]) {
+  _ = replace_file(dir, "unconfirmed", copy_name(report), sent)
+}
+
+// With the fingerprint in its name, a copy never replaces another that has the same number.
+fn copy_name(report: Kept) -> Text { "{report.label.serial}-{report.fingerprint.hex(16)}.kept" }
 
 // A serial number can come round again after a crash or a restore. So that no report replaces
 // another, the second to be called report-7 becomes report-7-2.

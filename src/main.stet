@@ -90,6 +90,7 @@ claim never uses files except [
   folder.save,
   folder.post,
   folder.deliver,
+  folder.keep,
 ]
 
 // Shortens reports between two offices, with phrases that both have agreed on.

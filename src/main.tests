@@ -262,8 +262,8 @@ test "both offices see the same balance for each phrase" with scenarios {
     sent = "ship/outbox/report-2.pkt ship/outbox/proposal-2.pkt ship/outbox/report-1.pkt"
     _ = output_of("shore receive {sent} {sent}")
 
-    traffic = """
-      2 reports, 84 bytes as 39. Proposals took 187, so the link is 142 bytes behind
+    totals = "2 reports, 84 bytes as 39. Proposals took 187, so the link is 142 bytes behind"
+    balances = """
       number  edition  uses  saved  cost  repaid  phrase
            0        1     1     30    33  no      "Fresh water remaining on board: "
            1        1     2     38    21  yes     " tonnes at midnight\\n"
@@ -273,7 +273,9 @@ test "both offices see the same balance for each phrase" with scenarios {
     idle = "0 reports, 0 bytes as 0. Proposals took 0, so the link is 0 bytes ahead"
     expect output_of("ship status") == """
       From aurora to bergen: reports use edition 1, and edition 2 is waiting for its acknowledgment
-      {traffic}
+      {totals}
+      Unconfirmed: 1-2
+      {balances}
 
       From bergen to aurora: the latest edition here is 0
       {idle}
@@ -284,7 +286,8 @@ test "both offices see the same balance for each phrase" with scenarios {
       {idle}
 
       From aurora to bergen: the latest edition here is 2
-      {traffic}
+      {totals}
+      {balances}
 
       """
   })
@@ -309,6 +312,37 @@ test "a phrase isn't repaid by text that an earlier edition covers too" with sce
 
     row = `     2        2     2      8    26  no      " or so tonnes at midnight"`
     expect output_of("ship status").contains(row) and output_of("shore status").contains(row)
+  })
+}
+
+// ## Lost reports
+
+// The lines of `status` that follow the totals of what the office sends, with no table of phrases.
+fn backlog_of(office: Str) -> List<Text> {
+  (sending, _) = output_of("{office} status").cut_text("\n\n")
+  sending.lines()[2..].map(line => Text(line))
+}
+
+test "a report is unconfirmed from when it's encoded" with scenarios {
+  with_offices(() => {
+    expect backlog_of("ship") == []
+    for _ in 1..=3 { _ = output_of("ship encode note") }
+    remove_file("ship/outbox/report-2.pkt")
+    expect backlog_of("ship") == ["Unconfirmed: 1-3"]
+  })
+}
+
+// The ship's state after it has encoded the note, from the last version that didn't keep reports.
+const state_before_keeping = "84dc0cdf303a745cb784d802ac4bf0f220fd608190dc60861d18731bc31d997d"
+  + "2abb40c5006000816bb960000060466175726f726183ac4beed4f0f28190dc6000861d18731bc31d997d2abb40c5"
+  + "0d6000816bb9601819014662657267656e426f1d93"
+
+test "a report that an earlier version encoded is never unconfirmed" with scenarios {
+  with_offices(() => {
+    write_file("ship/state", codec.from_hex(state_before_keeping) else panic("the sample is hex"))
+    expect backlog_of("ship") == []
+    _ = output_of("ship encode note")
+    expect backlog_of("ship") == ["Unconfirmed: 2"]
   })
 }
 

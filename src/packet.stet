@@ -8,6 +8,7 @@
 import crc
 import cursor
 import leb128
+import sha256
 import ./pieces { Malformed, Phrase, Piece }
 
 // Names an edition. The fingerprint tells it from one that has the same number and other phrases,
@@ -23,6 +24,24 @@ pub data Proposal { edition: Stamp, attempt: Attempt, phrases: List<Phrase> }
 
 // The serial number tells a packet that arrives twice from two reports that say the same.
 pub data Report { edition: Stamp, serial: Size, pieces: List<Piece> }
+
+// Names a report by its number and its text, since a number is used again after a restore.
+pub data Label {
+  serial: Size,
+  digest: u32,  // the start of the text's SHA-256
+  crc: u32,     // its CRC-32, which is all that the first version recorded of an arrival
+}
+
+pub fn Label.of(serial: Size, text: [u8]) -> Label {
+  Label { serial, digest: short_digest(sha256.sha256(text)), crc: crc.crc32(0, text) }
+}
+
+pub fn short_digest(digest: [u8; 32]) -> u32 { digest.be32(0) else panic("a digest is longer") }
+
+// Tells one packet from another. A CRC wouldn't, since each ends with its own.
+pub fn fingerprint(bytes: [u8]) -> u64 {
+  sha256.sha256(bytes).be64(0) else panic("a digest is longer")
+}
 
 pub type Packet = proposal(Proposal) | acknowledgment(Stamp) | report(Report)
 

@@ -47,4 +47,5 @@ for serial, (text, limit) in enumerate(cases, 1):
 # The ship's first section and the shore's second describe the same traffic.
 sent = run("ship", "status").split(b"\n\n")[0].splitlines()[1:]
 received = run("shore", "status").split(b"\n\n")[1].splitlines()[1:]
+assert sent.pop(1) == b"Unconfirmed: 1-4"
 assert sent == received and len(sent) > len(ITEMS)
