@@ -3,6 +3,7 @@
 // Their packets are in files of their own, so that a long backlog doesn't slow every command.
 import bytes { Bytes }
 import ./packet { Label }
+import ./refusal { Refusal }
 
 pub data Kept {
   label: Label,
@@ -11,6 +12,7 @@ pub data Kept {
 
 pub type Backlog {
   pub readonly kept: List<Kept> = [],  // in the order that they were encoded, so the numbers rise
+  pub readonly bytes_sent: Int = 0,    // in repeats and queries
 }
 
 pub Backlog is Bytes
@@ -25,3 +27,16 @@ pub fn Backlog.keep(edit self, label: Label, sent: [u8]) -> Kept {
   @kept.push(report)
   report
 }
+
+// The reports with these numbers, once each and in rising order.
+pub fn Backlog.select(self, serials: [Size]) -> List<Kept> {
+  unconfirmed = Set.of(@unconfirmed())
+  unknown = serials.filter(serial => not unconfirmed.has(serial))
+  if unknown.min() is some(serial) { fail Refusal.not_kept(serial) }
+
+  wanted = Set.of(serials)
+  @kept.filter(report => wanted.has(report.label.serial))
+}
+
+// Records that reports have been posted again, in packets of this size altogether.
+pub fn Backlog.add_repeats(edit self, size: Int) { @bytes_sent += size }

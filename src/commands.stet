@@ -52,6 +52,29 @@ pub fn encode(dir: Path, text: [u8]) -> Text {
   "report {report.serial} in edition {report.edition.number}, {sizes}: send {name}"
 }
 
+// `damaged` has the reports that couldn't be repeated, since their copies are lost or damaged.
+pub data Repeats { lines: List<Text> = [], damaged: List<Size> = [] }
+
+pub fn repeat(dir: Path, serials: [Size]) -> Repeats {
+  _lock = folder.lock(dir)
+  var office = folder.load(dir), repeats = Repeats {}, size = 0
+  for report in office.backlog.select(serials) {
+    serial = report.label.serial
+    sent = folder.read_copy(dir, report) else {
+      repeats.damaged.push(serial)
+      continue
+    }
+
+    name = folder.repost(dir, serial, sent)
+    size += sent.size
+    repeats.lines.push("report {serial} again, {byte_count(sent.size)}: send {name}")
+  }
+
+  office.backlog.add_repeats(size)
+  folder.save(dir, office)
+  repeats
+}
+
 // Whether these bytes are a report from the office's peer, which spells this text.
 spec fn carries(bytes: [u8], report: Report, text: [u8], office: Office) -> Bool {
   packet.is_sealed(bytes, packet.packet_bytes(:report(report)), office.incoming())

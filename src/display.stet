@@ -79,7 +79,12 @@ fn totals(ledger: Ledger) -> Text {
 }
 
 fn backlog_lines(backlog: Backlog) -> Text {
-  number_line("Unconfirmed", spans.of(backlog.unconfirmed()))
+  var lines = number_line("Unconfirmed", spans.of(backlog.unconfirmed()))
+  if backlog.bytes_sent > 0 {
+    lines.add("Repeats and queries took {byte_count(backlog.bytes_sent)}\n")
+  }
+
+  lines
 }
 
 fn number_line(title: Str, numbers: [Span]) -> Text {

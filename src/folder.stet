@@ -110,6 +110,20 @@ pub fn keep(dir: Path, report: Kept, sent: [u8]) {
   _ = replace_file(dir, "unconfirmed", copy_name(report), sent)
 }
 
+// Returns none if the copy is lost or damaged.
+pub fn read_copy(dir: Path, report: Kept) -> List<u8>? {
+  sent = io.read("{dir}/unconfirmed/{copy_name(report)}") catch io.Error { reason: :missing, .. } {
+    return none
+  }
+
+  if packet.fingerprint(sent) == report.fingerprint { sent } else { none }
+}
+
+// Puts a report's packet in the outbox again, and returns its name in the office's folder.
+pub fn repost(dir: Path, serial: Size, sent: [u8]) -> Text {
+  add_report_file(dir, "outbox", serial, "pkt", sent)
+}
+
 // With the fingerprint in its name, a copy never replaces another that has the same number.
 fn copy_name(report: Kept) -> Text { "{report.label.serial}-{report.fingerprint.hex(16)}.kept" }
 

@@ -91,6 +91,7 @@ claim never uses files except [
   folder.post,
   folder.deliver,
   folder.keep,
+  folder.repost,
 ]
 
 // Shortens reports between two offices, with phrases that both have agreed on.
@@ -106,6 +107,7 @@ type Command =
   | propose(reports: Files)  // study past reports, and propose the next edition
   | resend(edition: Size?)  // repeat a proposal (by default, the unacknowledged one)
   | encode(report: cli.FileOrDash)  // put a report's packet in the outbox
+  | repeat(reports: List<Size>)  // post unconfirmed reports again
   | receive(packets: Files)  // take in packets from the other office
   | decode(packet: cli.FileOrDash)  // print a report's text, and record nothing
   | status  // show the editions, and whether each phrase has repaid its cost
@@ -176,6 +178,19 @@ fn receive_all(dir: Path, files: [cli.File]) -> u8 {
   code
 }
 
+// One damaged copy doesn't hold up the others. Returns the exit code.
+fn repeat_all(dir: Path, serials: [Size]) -> u8 {
+  repeats = commands.repeat(dir, serials)
+  for line in repeats.lines { Console.print(line) }
+
+  var code: u8 = 0
+  for serial in repeats.damaged {
+    code = io.report(failed, "phrasebook: the kept copy of report {serial} is lost or damaged")
+  }
+
+  code
+}
+
 fn run(dir: Path, command: Command) -> u8 {
   claim before read_input(file) { command is :encode(named) | :decode(named) and file == named }
   claim before read_distinct(files) { command is :propose(named) and files == named }
@@ -193,6 +208,7 @@ fn run(dir: Path, command: Command) -> u8 {
     :propose(reports) => Console.print(commands.propose(dir, read_distinct(reports)))
     :resend(edition) => Console.print(commands.resend(dir, edition))
     :encode(report) => Console.print(commands.encode(dir, read_input(report)))
+    :repeat(reports) => return repeat_all(dir, reports)
     :receive(packets) => return receive_all(dir, packets)
     :decode(packet) => io.write_stdout(commands.decode(dir, read_input(packet)))
     :status => io.write_stdout(commands.status(dir))

@@ -3,7 +3,7 @@ import codec
 import crc
 import server/scenarios {
   CommandResult, check_all_or_nothing, check_concurrent, read_file, read_file_bytes, remove_file,
-  run_command, write_file,
+  main_host, run_command, write_file,
 }
 
 // Runs a command that has to succeed, and returns what it printed.
@@ -343,6 +343,68 @@ test "a report that an earlier version encoded is never unconfirmed" with scenar
     expect backlog_of("ship") == []
     _ = output_of("ship encode note")
     expect backlog_of("ship") == ["Unconfirmed: 2"]
+  })
+}
+
+test "a report is repeated byte for byte, though its edition is old and the outbox is empty"
+    with scenarios {
+  with_offices(() => {
+    _ = output_of("ship encode water4")
+    original = contents("ship/outbox/report-1.pkt")
+    remove_file("ship/outbox/report-1.pkt")
+    agree_on_water()
+    _ = output_of("ship encode water4")
+
+    expect output_of("ship repeat 2 1 2") == """
+      report 1 again, 67 bytes: send outbox/report-1.pkt
+      report 2 again, 17 bytes: send outbox/report-2.pkt
+
+      """
+    expect contents("ship/outbox/report-1.pkt") == original
+    expect backlog_of("ship")[..2] == ["Unconfirmed: 1-2", "Repeats and queries took 84 bytes"]
+    expect output_of("ship status").contains("\n2 reports, 110 bytes as 84. Proposals took 65,")
+  })
+}
+
+test "if a number isn't kept, nothing is repeated" with scenarios {
+  with_offices(() => {
+    _ = output_of("ship encode note")
+    remove_file("ship/outbox/report-1.pkt")
+    before = contents("ship/state")
+    expect run_command("ship repeat 1 1200 9") == complaint(1, "report 9 isn't kept here")
+    expect run_command("ship repeat 1200") == complaint(1, "report 1200 isn't kept here")
+    expect run_command("ship repeat 1 0") == complaint(1, "report 0 isn't kept here")
+    expect contents("ship/state") == before and read_file_bytes("ship/outbox/report-1.pkt") is none
+  })
+}
+
+test "a repeat doesn't replace another report that has its number" with scenarios {
+  with_offices(() => {
+    backup = contents("ship/state")
+    _ = output_of("ship encode water1")
+    write_file("ship/state", backup)
+    _ = output_of("ship encode note")
+    expect output_of("ship repeat 1") == "report 1 again, 25 bytes: send outbox/report-1-2.pkt\n"
+  })
+}
+
+// The paths of the ship's kept copies, in order.
+fn copies() -> List<Text> {
+  paths = main_host().edit_disk(disk => disk.files.keys())
+  paths.filter(path => path.contains("ship/unconfirmed/")).sorted()
+}
+
+test "a copy that's lost or damaged isn't sent, and doesn't hold up the next" with scenarios {
+  with_offices(() => {
+    for _ in 1..=2 { _ = output_of("ship encode note") }
+    if each(true, false) { remove_file(copies()[0]) } else { write_file(copies()[0], "noise") }
+    expect run_command("ship repeat 1 2") == CommandResult {
+      exit_code: 2,
+      stdout: "report 2 again, 25 bytes: send outbox/report-2.pkt\n",
+      stderr: "phrasebook: the kept copy of report 1 is lost or damaged\n",
+    }
+
+    expect backlog_of("ship") == ["Unconfirmed: 1-2", "Repeats and queries took 25 bytes"]
   })
 }
 

@@ -6,6 +6,7 @@ pub type Refusal =
   | different_edition(Size)  // the two offices have different phrases under this number
   | never_proposed(Size)
   | awaiting_acknowledgment(Size)
+  | not_kept(Size)
 
 pub Refusal is Shown {
   fn text(self) -> LogLine {
@@ -17,6 +18,7 @@ pub Refusal is Shown {
       :never_proposed(n) => "this office hasn't proposed edition {n}"
       :awaiting_acknowledgment(n) =>
         "edition {n} isn't acknowledged yet. If it was lost, use resend"
+      :not_kept(n) => "report {n} isn't kept here"
     }
   }
 }
