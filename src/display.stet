@@ -67,6 +67,7 @@ pub fn status(office: Office) -> Text {
     + balances(sender.book, sender.ledger)
     + "\nFrom {peer} to {name}: the latest edition here is {receiver.book.latest()}\n"
     + totals(receiver.ledger)
+    + number_line("Missing", receiver.missing())
     + balances(receiver.book, receiver.ledger)
 }
 

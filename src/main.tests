@@ -118,6 +118,7 @@ test "a report that an earlier version recorded isn't delivered again" with scen
       report 1 has arrived before
 
       """
+    expect gaps_of("shore") == []
   })
 }
 
@@ -321,6 +322,31 @@ test "a phrase isn't repaid by text that an earlier edition covers too" with sce
 fn backlog_of(office: Str) -> List<Text> {
   (sending, _) = output_of("{office} status").cut_text("\n\n")
   sending.lines()[2..].map(line => Text(line))
+}
+
+// The same, for what it receives.
+fn gaps_of(office: Str) -> List<Text> {
+  (_, some(receiving)) = output_of("{office} status").cut_text("\n\n") else panic("there are two")
+  receiving.lines()[2..].map(line => Text(line))
+}
+
+test "the receiver lists the numbers that it lacks, up to the highest that it has taken"
+    with scenarios {
+  with_offices(() => {
+    for _ in 1..=6 { _ = output_of("ship encode note") }
+    _ = output_of("shore receive ship/outbox/report-5.pkt ship/outbox/report-2.pkt")
+    for serial in [1, 6] {
+      _ = output_of("shore decode ship/outbox/report-{serial}.pkt")
+    }
+
+    expect gaps_of("shore") == ["Missing: 1, 3-4"]
+
+    for serial in [1, 3, 4] {
+      _ = output_of("shore receive ship/outbox/report-{serial}.pkt")
+    }
+
+    expect gaps_of("shore") == []
+  })
 }
 
 test "a report is unconfirmed from when it's encoded" with scenarios {

@@ -8,6 +8,7 @@ import ./packet { Proposal, Report, Stamp }
 import ./pieces
 import ./refusal { Refusal }
 import ./search { Search }
+import ./spans { Span }
 import ./trie { Trie }
 
 pub type Receiver {
@@ -90,4 +91,10 @@ pub fn Receiver.receive(edit self, report: Report) -> List<u8>? {
   index = Trie(@book.phrases(report.edition.number))
   @ledger.add_report(report, Search(index, text))
   text
+}
+
+// The numbers under which no report has arrived, up to the highest that it has heard of.
+pub fn Receiver.missing(self) -> List<Span> {
+  serials = @digests.map(((serial, _)) => serial) + @arrived.map(((serial, _)) => serial)
+  spans.gaps(serials.sorted(), 0)
 }

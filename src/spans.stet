@@ -15,6 +15,18 @@ pub fn of(rising: [Size]) -> List<Span> {
   spans
 }
 
+// The numbers that these leave out, from 1 up to the last of them or to `last` if that's higher.
+pub fn gaps(rising: [Size], last: Size) -> List<Span> {
+  var spans = List<Span>(), previous: Size = 0
+  for number in rising {
+    if number > previous + 1 { spans.push(Span { first: previous + 1, last: number - 1 }) }
+    previous = number
+  }
+
+  if previous < last { spans.push(Span { first: previous + 1, last }) }
+  spans
+}
+
 // As in "1, 4-6".
 pub fn text(spans: [Span]) -> Text {
   spans
