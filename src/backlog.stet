@@ -2,7 +2,8 @@
 //
 // Their packets are in files of their own, so that a long backlog doesn't slow every command.
 import bytes { Bytes }
-import ./packet { Label }
+import ./packet
+import ./queries { Label }
 import ./refusal { Refusal }
 
 pub data Kept {

@@ -6,7 +6,8 @@
 // forgotten. A report's copy is on disk for as long as the state says that it's kept.
 import ./display { byte_count }
 import ./folder { Office }
-import ./packet { Label, Proposal, Report, Stamp }
+import ./packet { Proposal, Report, Stamp }
+import ./queries { Label }
 import ./refusal { Refusal }
 
 pub fn init(dir: Path, name: Str, peer: Str) -> Text {
@@ -113,6 +114,7 @@ pub fn receive(dir: Path, bytes: [u8]) -> Text {
     :proposal(proposal) => receive_proposal(dir, edit office, proposal)
     :acknowledgment(edition) => receive_acknowledgment(dir, edit office, edition)
     :report(report) => receive_report(dir, edit office, report)
+    :query(_) | :receipt(_) => fail Refusal.unreadable  // No command sends these yet.
   }
 }
 

@@ -94,6 +94,8 @@ pub fn post(dir: Path, office: Office, sent: Packet) -> Text {
       replace_file(dir, "outbox", "proposal-{proposal.edition.number}.pkt", contents)
     :acknowledgment(edition) => replace_file(dir, "outbox", "ack-{edition.number}.pkt", contents)
     :report(report) => add_report_file(dir, "outbox", report.serial, "pkt", contents)
+    :query(query) => replace_file(dir, "outbox", "query-{query.number}.pkt", contents)
+    :receipt(receipt) => replace_file(dir, "outbox", "receipt-{receipt.number}.pkt", contents)
   }
 }
 

@@ -52,6 +52,7 @@ fn World.deliver(edit self, at: Size) {
       expect @shore.decode(report) == @reports[report.serial - 1].text
       @delivered.add(report.serial)
     }
+    :query(_) | :receipt(_) => panic("no step here asks what has arrived")
   }
 }
 
@@ -86,7 +87,7 @@ fn World.expect_ledger(self, ledger: Ledger, is_known: fn(Size) -> Bool) {
         copies.increment(proposal.edition.number)
         proposal_bytes += bytes.size
       }
-      :acknowledgment(_) => {}
+      :acknowledgment(_) | :query(_) | :receipt(_) => {}
       :report(report) => if is_known(at) {
         reports.push(@reports[report.serial - 1])
         report_bytes += bytes.size

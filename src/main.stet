@@ -17,7 +17,7 @@ claim before folder.post(_, _, sent) {
       and last packet.decode(_, _) returned some(:proposal(heard))
       and edition == heard.edition
       and saved.receiver.book.holds(heard)
-    :report(_) => true
+    :report(_) | :query(_) | :receipt(_) => true
   }
 }
 

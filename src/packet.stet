@@ -1,15 +1,18 @@
-// The three kinds of packet that cross the link.
+// The kinds of packet that cross the link. A proposal, an acknowledgment and a report are:
 //
 //     kind  edition number  edition fingerprint  body  checksum
 //     1     varint          4                    ...   4
 //
 // A proposal's body is its attempt and then its phrases, each with its size in front. A report's is
 // its serial number and then its pieces. An acknowledgment has none.
+//
+// A query and a receipt name no edition. src/queries has what's between their kind and checksum.
 import crc
 import cursor
 import leb128
 import sha256
 import ./pieces { Malformed, Phrase, Piece }
+import ./queries { Query, Receipt }
 
 // Names an edition. The fingerprint tells it from one that has the same number and other phrases,
 // as after an office has been restored from a backup.
@@ -25,25 +28,17 @@ pub data Proposal { edition: Stamp, attempt: Attempt, phrases: List<Phrase> }
 // The serial number tells a packet that arrives twice from two reports that say the same.
 pub data Report { edition: Stamp, serial: Size, pieces: List<Piece> }
 
-// Names a report by its number and its text, since a number is used again after a restore.
-pub data Label {
-  serial: Size,
-  digest: u32,  // the start of the text's SHA-256
-  crc: u32,     // its CRC-32, which is all that the first version recorded of an arrival
-}
-
-pub fn Label.of(serial: Size, text: [u8]) -> Label {
-  Label { serial, digest: short_digest(sha256.sha256(text)), crc: crc.crc32(0, text) }
-}
-
-pub fn short_digest(digest: [u8; 32]) -> u32 { digest.be32(0) else panic("a digest is longer") }
-
 // Tells one packet from another. A CRC wouldn't, since each ends with its own.
 pub fn fingerprint(bytes: [u8]) -> u64 {
   sha256.sha256(bytes).be64(0) else panic("a digest is longer")
 }
 
-pub type Packet = proposal(Proposal) | acknowledgment(Stamp) | report(Report)
+pub type Packet =
+  | proposal(Proposal)
+  | acknowledgment(Stamp)
+  | report(Report)
+  | query(Query)
+  | receipt(Receipt)
 
 // The offices' names are never sent, but they seed the checksum. So a packet that's meant for
 // another office, or that comes back to its sender, looks damaged.
@@ -121,6 +116,8 @@ pub spec fn packet_bytes(packet: Packet) -> List<u8> {
       + stamp_bytes(report.edition)
       + leb128.encoding(report.serial)
       + report.pieces.flat_map(pieces.piece_bytes)
+    :query(query) => ['Q'] + queries.query_bytes(query)
+    :receipt(receipt) => ['C'] + queries.receipt_bytes(receipt)
   }
 }
 
@@ -144,6 +141,14 @@ fn put_packet(edit out: List<u8>, packet: Packet) {
       leb128.put(edit out, u64(report.serial))
       pieces.put_all(edit out, report.pieces)
     }
+    :query(query) => {
+      out.push('Q')
+      queries.put_query(edit out, query)
+    }
+    :receipt(receipt) => {
+      out.push('C')
+      queries.put_receipt(edit out, receipt)
+    }
   }
 }
 
@@ -154,6 +159,9 @@ fn read_packet(bytes: [u8]) -> Packet {
 
   var input = cursor.new(bytes)
   kind = input.u8()
+  if kind == 'Q' { return :query(queries.read_query(input.rest)) }
+  if kind == 'C' { return :receipt(queries.read_receipt(input.rest)) }
+
   edition = read_stamp(edit input)
   match kind {
     'P' => {

@@ -1,13 +1,17 @@
 import codec
+import ./queries { Label }
 
 const route = Route.between("aurora", "bergen")
 const stamp = Stamp { number: 2, fingerprint: 0x0a0b0c0d }
 
 fn samples() -> List<Packet> {
+  query = Query { number: 3, labels: [Label.of(7, "x")] }
   [
     :proposal(Proposal { edition: stamp, attempt: 1, phrases: ["ab".bytes, "c".bytes] }),
     :acknowledgment(stamp),
     :report(Report { edition: stamp, serial: 7, pieces: [:phrase(1), :literal("x".bytes)] }),
+    :query(query),
+    :receipt(query.receipt([true])),
   ]
 }
 
@@ -21,6 +25,8 @@ test "the bytes of each kind of packet" {
     "50020a0b0c0d0102616201631dbf6b2b",
     "41020a0b0c0d5476cdba",
     "52020a0b0c0d07020378f8a6439d",
+    "5103072d7116428cdc1683941394b2",
+    "4303736faba8962059ce015d6c9bab",
   ]
 }
 
@@ -73,6 +79,8 @@ test "a right checksum doesn't excuse malformed contents" {
     "50020a0b0c0d000161",          // attempt 0
     "50020a0b0c0d80808080100161",  // attempt 2^32, which would wrap to 0
     "52020a0b0c0d070578",          // a literal that's cut short
+    "5103070a0b0c0d0a0b0c",        // a label that's cut short
+    "43030a0b0c0d",                // a receipt's fingerprint that's cut short
   )
   contents = codec.from_hex(digits) else panic("the sample is hex")
   expect decode(with_checksum(contents), route) is none
@@ -88,4 +96,6 @@ table Kind       | letter: Str {
   proposal       | "P"
   acknowledgment | "A"
   report         | "R"
+  query          | "Q"
+  receipt        | "C"
 }
