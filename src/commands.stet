@@ -3,11 +3,12 @@
 // A command may be killed between writing the state and writing a tray, so the order matters. A
 // report goes in its tray first, so that running the command again can't lose it or number it
 // twice. An edition goes in the state first, so that the other office never relies on one that's
-// forgotten. A report's copy is on disk for as long as the state says that it's kept.
+// forgotten. Queries and repeats are posted like reports, and receipts like acknowledgments. A
+// report's copy is on disk for as long as the state says that it's kept.
 import ./display { byte_count }
 import ./folder { Office }
 import ./packet { Proposal, Report, Stamp }
-import ./queries { Label }
+import ./queries { Label, Query }
 import ./refusal { Refusal }
 
 pub fn init(dir: Path, name: Str, peer: Str) -> Text {
@@ -51,6 +52,15 @@ pub fn encode(dir: Path, text: [u8]) -> Text {
   folder.save(dir, office)
   sizes = "{byte_count(text.size)} as {sent.size.with_commas()}"
   "report {report.serial} in edition {report.edition.number}, {sizes}: send {name}"
+}
+
+pub fn ask(dir: Path) -> Text {
+  _lock = folder.lock(dir)
+  var office = folder.load(dir)
+  query = office.backlog.ask() else return "no report is unconfirmed"
+  name = folder.post(dir, office, :query(query))
+  folder.save(dir, office)
+  "query {query.number} asks about {query.labels.size.with_noun("report", "reports")}: send {name}"
 }
 
 // `damaged` has the reports that couldn't be repeated, since their copies are lost or damaged.
@@ -114,7 +124,8 @@ pub fn receive(dir: Path, bytes: [u8]) -> Text {
     :proposal(proposal) => receive_proposal(dir, edit office, proposal)
     :acknowledgment(edition) => receive_acknowledgment(dir, edit office, edition)
     :report(report) => receive_report(dir, edit office, report)
-    :query(_) | :receipt(_) => fail Refusal.unreadable  // No command sends these yet.
+    :query(query) => receive_query(dir, edit office, query)
+    :receipt(_) => fail Refusal.unreadable  // These aren't taken yet.
   }
 }
 
@@ -140,6 +151,14 @@ fn receive_report(dir: Path, edit office: Office, report: Report) -> Text {
   name = folder.deliver(dir, report.serial, text)
   folder.save(dir, office)
   "report {report.serial} in edition {report.edition.number}, {byte_count(text.size)}: read {name}"
+}
+
+fn receive_query(dir: Path, edit office: Office, query: Query) -> Text {
+  receipt = office.receiver.answer(query)
+  folder.save(dir, office)  // An arrival has to be durable before the sender drops its copy.
+  name = folder.post(dir, office, :receipt(receipt))
+  share = "{receipt.arrived_count().with_commas()} of {query.labels.size.with_commas()}"
+  "query {query.number}, {share} arrived: send {name}"
 }
 
 // Returns the report's text, and records nothing.

@@ -107,6 +107,7 @@ type Command =
   | propose(reports: Files)  // study past reports, and propose the next edition
   | resend(edition: Size?)  // repeat a proposal (by default, the unacknowledged one)
   | encode(report: cli.FileOrDash)  // put a report's packet in the outbox
+  | query  // ask which of the unconfirmed reports have arrived
   | repeat(reports: List<Size>)  // post unconfirmed reports again
   | receive(packets: Files)  // take in packets from the other office
   | decode(packet: cli.FileOrDash)  // print a report's text, and record nothing
@@ -208,6 +209,7 @@ fn run(dir: Path, command: Command) -> u8 {
     :propose(reports) => Console.print(commands.propose(dir, read_distinct(reports)))
     :resend(edition) => Console.print(commands.resend(dir, edition))
     :encode(report) => Console.print(commands.encode(dir, read_input(report)))
+    :query => Console.print(commands.ask(dir))
     :repeat(reports) => return repeat_all(dir, reports)
     :receive(packets) => return receive_all(dir, packets)
     :decode(packet) => io.write_stdout(commands.decode(dir, read_input(packet)))

@@ -434,6 +434,56 @@ test "a copy that's lost or damaged isn't sent, and doesn't hold up the next" wi
   })
 }
 
+test "a query asks about every unconfirmed report, and is answered afresh each time"
+    with scenarios {
+  with_offices(() => {
+    expect output_of("ship query") == "no report is unconfirmed\n"
+    expect read_file_bytes("ship/outbox/query-1.pkt") is none
+
+    _ = output_of("ship encode note")
+    expect output_of("ship query") == "query 1 asks about 1 report: send outbox/query-1.pkt\n"
+    _ = output_of("ship encode note")
+    expect output_of("ship query") == "query 2 asks about 2 reports: send outbox/query-2.pkt\n"
+    expect backlog_of("ship") == ["Unconfirmed: 1-2", "Repeats and queries took 39 bytes"]
+
+    _ = output_of("shore decode ship/outbox/report-2.pkt")
+    expect output_of("shore receive ship/outbox/query-2.pkt ship/outbox/query-1.pkt") == """
+      query 2, 0 of 2 arrived: send outbox/receipt-2.pkt
+      query 1, 0 of 1 arrived: send outbox/receipt-1.pkt
+
+      """
+    expect (backlog_of("shore"), gaps_of("shore")) == ([], ["Missing: 1-2"])
+
+    _ = output_of("shore receive ship/outbox/report-2.pkt")
+    expect output_of("shore receive ship/outbox/query-2.pkt")
+      == "query 2, 1 of 2 arrived: send outbox/receipt-2.pkt\n"
+  })
+}
+
+test "a report that was refused hasn't arrived" with scenarios {
+  with_offices(() => {
+    backup = contents("shore/state")
+    agree_on_water()
+    write_file("shore/state", backup)
+    _ = output_of("ship encode water4")
+    _ = output_of("ship query")
+    expect run_command("shore receive ship/outbox/report-1.pkt").exit_code == 1
+    expect gaps_of("shore") == []
+    expect output_of("shore receive ship/outbox/query-1.pkt").starts_with("query 1, 0 of 1 arrived")
+  })
+}
+
+test "a report that an earlier version recorded has arrived, and no other with its number"
+    with scenarios {
+  (file, count) = each(("note", 1), ("water1", 0))
+  with_offices(() => {
+    write_file("shore/state", codec.from_hex(earlier_state) else panic("the sample is hex"))
+    _ = output_of("ship encode {file}")
+    _ = output_of("ship query")
+    expect output_of("shore receive ship/outbox/query-1.pkt").starts_with("query 1, {count} of 1 ")
+  })
+}
+
 // ## Crashes, and commands that run at the same time
 
 // The ship has a proposal, an acknowledgment and a report from the shore to take in.

@@ -6,6 +6,7 @@ import ./book { Book }
 import ./ledger { Ledger }
 import ./packet { Proposal, Report, Stamp }
 import ./pieces
+import ./queries { Query, Receipt }
 import ./refusal { Refusal }
 import ./search { Search }
 import ./spans { Span }
@@ -21,6 +22,8 @@ pub type Receiver {
 
   // The reports that an earlier version recorded, by their CRC-32. None is added.
   arrived: Set<(Size, u32)> = Set(),
+
+  highest_asked: Size = 0,  // the highest serial number in any query
 }
   claim every method { @book.additions.starts_with(old @book.additions) }
   // It never forgets a report, so none is counted twice.
@@ -93,8 +96,18 @@ pub fn Receiver.receive(edit self, report: Report) -> List<u8>? {
   text
 }
 
+// Says which of a query's reports have arrived by now.
+pub fn Receiver.answer(edit self, query: Query) -> Receipt {
+  for label in query.labels { @highest_asked = max(@highest_asked, label.serial) }
+
+  known = Set.of(@digests.map(((serial, digest)) => (serial, queries.short_digest(digest))))
+  query.receipt(query.labels.map(label => {
+    known.has((label.serial, label.digest)) or @arrived.has((label.serial, label.crc))
+  }))
+}
+
 // The numbers under which no report has arrived, up to the highest that it has heard of.
 pub fn Receiver.missing(self) -> List<Span> {
   serials = @digests.map(((serial, _)) => serial) + @arrived.map(((serial, _)) => serial)
-  spans.gaps(serials.sorted(), 0)
+  spans.gaps(serials.sorted(), @highest_asked)
 }
