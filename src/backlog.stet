@@ -3,13 +3,15 @@
 // Their packets are in files of their own, so that a long backlog doesn't slow every command.
 import bytes { Bytes }
 import ./packet { Packet }
-import ./queries { Label, Query }
+import ./queries { Label, Query, Receipt }
 import ./refusal { Refusal }
 import ./spans { Span }
 
 pub data Kept {
   label: Label,
   fingerprint: u64,  // of its packet
+  is_missing: Bool = false,
+  repeated_after: Size = 0,  // how many queries had been made when it was last repeated
 }
 
 // What a query asked about. It's never forgotten, since its receipt may come at any time.
@@ -27,6 +29,10 @@ pub fn Backlog.new() -> Backlog { Backlog {} }
 
 pub fn Backlog.unconfirmed(self) -> List<Size> { @kept.map(report => report.label.serial) }
 
+pub fn Backlog.missing(self) -> List<Size> {
+  @kept.filter(report => report.is_missing).map(report => report.label.serial)
+}
+
 // `sent` is the report's packet.
 pub fn Backlog.keep(edit self, label: Label, sent: [u8]) -> Kept {
   report = Kept { label, fingerprint: packet.fingerprint(sent) }
@@ -43,6 +49,32 @@ pub fn Backlog.ask(edit self) -> Query? {
   query
 }
 
+// Drops the reports that a receipt confirms, and marks the others that it covers. Returns how many
+// it dropped.
+pub fn Backlog.settle(edit self, receipt: Receipt) -> Int {
+  asked = @asked.get(receipt.number - 1) else fail Refusal.unknown_query(receipt.number)
+  serials = spans.numbers(asked.serials)
+  if receipt.fingerprint != asked.fingerprint or receipt.flags.size != serials.size.ceil_div(8) {
+    fail Refusal.unknown_query(receipt.number)
+  }
+
+  var arrived = Set<Size>(), absent = Set<Size>()
+  for at, serial in serials {
+    if receipt.confirms(at) { arrived.add(serial) } else { absent.add(serial) }
+  }
+
+  count = @kept.size
+  @kept.retain(report => not arrived.has(report.label.serial))
+  for edit report in @kept {
+    // A receipt can't know of a repeat that left after its query.
+    if absent.has(report.label.serial) and report.repeated_after < receipt.number {
+      report.is_missing = true
+    }
+  }
+
+  count - @kept.size
+}
+
 // The reports with these numbers, once each and in rising order.
 pub fn Backlog.select(self, serials: [Size]) -> List<Kept> {
   unconfirmed = Set.of(@unconfirmed())
@@ -53,5 +85,13 @@ pub fn Backlog.select(self, serials: [Size]) -> List<Kept> {
   @kept.filter(report => wanted.has(report.label.serial))
 }
 
-// Records that reports have been posted again, in packets of this size altogether.
-pub fn Backlog.add_repeats(edit self, size: Int) { @bytes_sent += size }
+// Records that these reports have been posted again, in packets of this size altogether.
+pub fn Backlog.add_repeats(edit self, serials: Set<Size>, size: Int) {
+  @bytes_sent += size
+  for edit report in @kept {
+    if serials.has(report.label.serial) {
+      report.is_missing = false
+      report.repeated_after = @asked.size
+    }
+  }
+}

@@ -8,7 +8,7 @@
 import ./display { byte_count }
 import ./folder { Office }
 import ./packet { Proposal, Report, Stamp }
-import ./queries { Label, Query }
+import ./queries { Label, Query, Receipt }
 import ./refusal { Refusal }
 
 pub fn init(dir: Path, name: Str, peer: Str) -> Text {
@@ -66,10 +66,16 @@ pub fn ask(dir: Path) -> Text {
 // `damaged` has the reports that couldn't be repeated, since their copies are lost or damaged.
 pub data Repeats { lines: List<Text> = [], damaged: List<Size> = [] }
 
+// With no numbers, it repeats the reports that are missing.
 pub fn repeat(dir: Path, serials: [Size]) -> Repeats {
   _lock = folder.lock(dir)
-  var office = folder.load(dir), repeats = Repeats {}, size = 0
-  for report in office.backlog.select(serials) {
+  var office = folder.load(dir)
+  chosen =
+    office.backlog.select(if serials.is_empty() { office.backlog.missing() } else { serials })
+  if chosen.is_empty() { return Repeats { lines: ["no report is missing"] } }
+
+  var repeats = Repeats {}, posted = Set<Size>(), size = 0
+  for report in chosen {
     serial = report.label.serial
     sent = folder.read_copy(dir, report) else {
       repeats.damaged.push(serial)
@@ -77,11 +83,12 @@ pub fn repeat(dir: Path, serials: [Size]) -> Repeats {
     }
 
     name = folder.repost(dir, serial, sent)
+    posted.add(serial)
     size += sent.size
     repeats.lines.push("report {serial} again, {byte_count(sent.size)}: send {name}")
   }
 
-  office.backlog.add_repeats(size)
+  office.backlog.add_repeats(posted, size)
   folder.save(dir, office)
   repeats
 }
@@ -125,7 +132,7 @@ pub fn receive(dir: Path, bytes: [u8]) -> Text {
     :acknowledgment(edition) => receive_acknowledgment(dir, edit office, edition)
     :report(report) => receive_report(dir, edit office, report)
     :query(query) => receive_query(dir, edit office, query)
-    :receipt(_) => fail Refusal.unreadable  // These aren't taken yet.
+    :receipt(receipt) => receive_receipt(dir, edit office, receipt)
   }
 }
 
@@ -159,6 +166,14 @@ fn receive_query(dir: Path, edit office: Office, query: Query) -> Text {
   name = folder.post(dir, office, :receipt(receipt))
   share = "{receipt.arrived_count().with_commas()} of {query.labels.size.with_commas()}"
   "query {query.number}, {share} arrived: send {name}"
+}
+
+fn receive_receipt(dir: Path, edit office: Office, receipt: Receipt) -> Text {
+  confirmed = office.backlog.settle(receipt).with_commas()
+  folder.save(dir, office)
+  folder.drop_copies(dir, office.backlog)
+  missing = office.backlog.missing().size.with_commas()
+  "receipt {receipt.number}: {confirmed} newly confirmed, {missing} missing"
 }
 
 // Returns the report's text, and records nothing.

@@ -81,6 +81,7 @@ fn totals(ledger: Ledger) -> Text {
 
 fn backlog_lines(backlog: Backlog) -> Text {
   var lines = number_line("Unconfirmed", spans.of(backlog.unconfirmed()))
+    + number_line("Missing", spans.of(backlog.missing()))
   if backlog.bytes_sent > 0 {
     lines.add("Repeats and queries took {byte_count(backlog.bytes_sent)}\n")
   }

@@ -126,6 +126,19 @@ pub fn repost(dir: Path, serial: Size, sent: [u8]) -> Text {
   add_report_file(dir, "outbox", serial, "pkt", sent)
 }
 
+// Removes every copy that the backlog doesn't list, which includes any that a crash left behind.
+pub fn drop_copies(dir: Path, backlog: Backlog) {
+  needed = Set.of(backlog.kept.map(copy_name))
+  names = io.list_names("{dir}/unconfirmed") catch io.Error { reason: :missing, .. } { return }
+  for name in names {
+    if name.ends_with(".kept") and not needed.has(name) {
+      io.remove("{dir}/unconfirmed/{name}", durable: false)
+    }
+  }
+
+  io.sync("{dir}/unconfirmed")
+}
+
 // With the fingerprint in its name, a copy never replaces another that has the same number.
 fn copy_name(report: Kept) -> Text { "{report.label.serial}-{report.fingerprint.hex(16)}.kept" }
 

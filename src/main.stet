@@ -92,6 +92,7 @@ claim never uses files except [
   folder.deliver,
   folder.keep,
   folder.repost,
+  folder.drop_copies,
 ]
 
 // Shortens reports between two offices, with phrases that both have agreed on.
@@ -108,7 +109,7 @@ type Command =
   | resend(edition: Size?)  // repeat a proposal (by default, the unacknowledged one)
   | encode(report: cli.FileOrDash)  // put a report's packet in the outbox
   | query  // ask which of the unconfirmed reports have arrived
-  | repeat(reports: List<Size>)  // post unconfirmed reports again
+  | repeat(reports: List<Size>)  // post reports again (by default, the missing ones)
   | receive(packets: Files)  // take in packets from the other office
   | decode(packet: cli.FileOrDash)  // print a report's text, and record nothing
   | status  // show the editions, and whether each phrase has repaid its cost

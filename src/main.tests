@@ -484,6 +484,124 @@ test "a report that an earlier version recorded has arrived, and no other with i
   })
 }
 
+// The ship has sent two reports and a query, and the shore has answered that it lacks the first.
+fn lose_first_report() {
+  _ = output_of("ship encode note")
+  _ = output_of("ship encode water1")
+  remove_file("ship/outbox/report-1.pkt")
+  _ = output_of("ship query")
+  _ = output_of("shore receive ship/outbox/report-2.pkt ship/outbox/query-1.pkt")
+}
+
+test "a lost report is found and sent again, in either direction" with scenarios {
+  (from, to) = each(("ship", "shore"), ("shore", "ship"))
+  with_offices(() => {
+    write_file("order", "Please load 400 kg of flour at Tromso.\n")
+    write_file("repairs", "Bow thruster inspected and found in good order.\n")
+    expect output_of("{from} encode order")
+      == "report 1 in edition 0, 39 bytes as 51: send outbox/report-1.pkt\n"
+    expect output_of("{from} encode repairs")
+      == "report 2 in edition 0, 48 bytes as 60: send outbox/report-2.pkt\n"
+    expect output_of("{from} repeat") == "no report is missing\n"
+    expect output_of("{from} query") == "query 1 asks about 2 reports: send outbox/query-1.pkt\n"
+    expect output_of("{to} receive {from}/outbox/report-2.pkt {from}/outbox/query-1.pkt") == """
+      report 2 in edition 0, 48 bytes: read inbox/report-2.txt
+      query 1, 1 of 2 arrived: send outbox/receipt-1.pkt
+
+      """
+    expect output_of("{from} receive {to}/outbox/receipt-1.pkt {to}/outbox/receipt-1.pkt") == """
+      receipt 1: 1 newly confirmed, 1 missing
+      receipt 1: 0 newly confirmed, 1 missing
+
+      """
+    expect backlog_of(from) == ["Unconfirmed: 1", "Missing: 1", "Repeats and queries took 24 bytes"]
+    expect run_command("{from} repeat 2") == complaint(1, "report 2 isn't kept here")
+    expect output_of("{from} repeat") == "report 1 again, 51 bytes: send outbox/report-1.pkt\n"
+    expect backlog_of(from) == ["Unconfirmed: 1", "Repeats and queries took 75 bytes"]
+
+    _ = output_of("{to} receive {from}/outbox/report-1.pkt")
+    expect contents("{to}/inbox/report-1.txt") == contents("order")
+  })
+}
+
+test "a late receipt doesn't mark what was repeated since, or undo a confirmation" with scenarios {
+  with_offices(() => {
+    lose_first_report()
+    _ = output_of("ship repeat 1")
+    late = "ship receive shore/outbox/receipt-1.pkt"
+    expect output_of(late) == "receipt 1: 1 newly confirmed, 0 missing\n"
+
+    _ = output_of("ship query")
+    _ = output_of("shore receive ship/outbox/query-2.pkt")
+    _ = output_of("ship receive shore/outbox/receipt-2.pkt")
+    expect output_of(late) == "receipt 1: 0 newly confirmed, 1 missing\n"
+
+    write_file("stale", contents("shore/outbox/receipt-2.pkt"))
+    _ = output_of("shore receive ship/outbox/report-1.pkt ship/outbox/query-2.pkt")
+    expect output_of("ship receive shore/outbox/receipt-2.pkt stale") == """
+      receipt 2: 1 newly confirmed, 0 missing
+      receipt 2: 0 newly confirmed, 0 missing
+
+      """
+    expect output_of("ship query") == "no report is unconfirmed\n"
+  })
+}
+
+test "a receipt frees the copies that it confirms, and no other file" with scenarios {
+  with_offices(() => {
+    lose_first_report()
+    write_file("ship/unconfirmed/readme", "Hands off.")
+    before = copies()
+    _ = output_of("ship receive shore/outbox/receipt-1.pkt")
+    expect copies() == [before[0], before[2]]
+  })
+}
+
+test "after a restore, another text with a report's number and CRC doesn't confirm it"
+    with scenarios {
+  with_offices(() => {
+    backup = contents("ship/state")
+    write_file("note", "plumless")
+    _ = output_of("ship encode note")
+    _ = output_of("ship query")
+    _ = output_of("shore receive ship/outbox/report-1.pkt ship/outbox/query-1.pkt")
+
+    write_file("ship/state", backup)
+    write_file("note", "buckeroo")
+    _ = output_of("ship encode note")
+    receipt = "shore/outbox/receipt-1.pkt"
+    refusal = complaint(1, "{receipt}: receipt 1 answers no query of this office's")
+    expect run_command("ship receive {receipt}") == refusal
+    _ = output_of("ship query")
+    before = contents("ship/state")
+    expect run_command("ship receive {receipt}") == refusal
+    expect contents("ship/state") == before
+
+    expect output_of("shore receive ship/outbox/query-1.pkt").starts_with("query 1, 0 of 1 arrived")
+    expect gaps_of("shore") == []
+    expect output_of("ship receive {receipt}") == "receipt 1: 0 newly confirmed, 1 missing\n"
+    _ = output_of("ship repeat")
+    _ = output_of("shore receive ship/outbox/report-1-2.pkt")
+    expect read_file("shore/inbox/report-1-2.txt") == "buckeroo"
+  })
+}
+
+test "a query or a receipt is refused by decode, and if it's damaged or misaddressed"
+    with scenarios {
+  (from, to, name) = each(("ship", "shore", "query"), ("shore", "ship", "receipt"))
+  with_offices(() => {
+    lose_first_report()
+    file = "{from}/outbox/{name}-1.pkt"
+    write_file("cut", contents(file)[..14])
+    before = [contents("ship/state"), contents("shore/state")]
+    expect run_command("{to} decode {file}")
+      == complaint(1, "the packet isn't a report. Use receive")
+    expect run_command("{to} receive cut") == complaint(1, "cut: {unreadable}")
+    expect run_command("{from} receive {file}") == complaint(1, "{file}: {unreadable}")
+    expect [contents("ship/state"), contents("shore/state")] == before
+  })
+}
+
 // ## Crashes, and commands that run at the same time
 
 // The ship has a proposal, an acknowledgment and a report from the shore to take in.

@@ -7,6 +7,7 @@ pub type Refusal =
   | never_proposed(Size)
   | awaiting_acknowledgment(Size)
   | not_kept(Size)
+  | unknown_query(Size)  // a receipt answers no query of this office's
 
 pub Refusal is Shown {
   fn text(self) -> LogLine {
@@ -19,6 +20,7 @@ pub Refusal is Shown {
       :awaiting_acknowledgment(n) =>
         "edition {n} isn't acknowledged yet. If it was lost, use resend"
       :not_kept(n) => "report {n} isn't kept here"
+      :unknown_query(n) => "receipt {n} answers no query of this office's"
     }
   }
 }

@@ -15,6 +15,15 @@ pub fn of(rising: [Size]) -> List<Span> {
   spans
 }
 
+pub fn numbers(spans: [Span]) -> List<Size> {
+  var found = List<Size>()
+  for span in spans {
+    for number in span.first..=span.last { found.push(number) }
+  }
+
+  found
+}
+
 // The numbers that these leave out, from 1 up to the last of them or to `last` if that's higher.
 pub fn gaps(rising: [Size], last: Size) -> List<Span> {
   var spans = List<Span>(), previous: Size = 0

@@ -6,6 +6,11 @@ test "two or more consecutive numbers make a range, with no thousands commas" {
 
 type Small = Int where 0 <= it <= 12
 
+test "spans have the numbers that they were made of" (given: List<Small>) {
+  rising = Set.of(given.map(number => Size(number))).keys().sorted()
+  expect numbers(of(rising)) == rising
+}
+
 test "the gaps are the numbers that are left out" (given: List<Small>, last: Small) {
   rising = given.map(number => Size(number)).sorted()
   highest = max(rising.last() else 0, last)
