@@ -604,12 +604,14 @@ test "a query or a receipt is refused by decode, and if it's damaged or misaddre
 
 // ## Crashes, and commands that run at the same time
 
-// The ship has a proposal, an acknowledgment and a report from the shore to take in.
+// The ship has a packet of each kind from the shore to take in, and two reports unconfirmed.
 fn prepare_traffic() {
   _ = output_of(propose_water)
   _ = output_of("shore receive ship/outbox/proposal-1.pkt")
   _ = output_of("shore propose pump1 pump2 pump3")
   _ = output_of("shore encode note")
+  _ = output_of("shore query")
+  lose_first_report()
 }
 
 table Action             | arguments: Str {
@@ -619,6 +621,10 @@ table Action             | arguments: Str {
   receive_proposal       | "ship receive shore/outbox/proposal-1.pkt"
   receive_acknowledgment | "ship receive shore/outbox/ack-1.pkt"
   receive_report         | "ship receive shore/outbox/report-1.pkt"
+  query                  | "ship query"
+  repeat                 | "ship repeat 1 2"
+  receive_query          | "ship receive shore/outbox/query-1.pkt"
+  receive_receipt        | "ship receive shore/outbox/receipt-1.pkt"
   status                 | "ship status"
 }
 
@@ -641,6 +647,14 @@ test "whatever fails, the office is as it was or the command is done" with scena
     // A proposal that's saved and never posted is like one that the link lost. See the next test.
     ignored_files: List<Text> = if action == :propose { ["ship/outbox/proposal-2.pkt"] } else { [] }
     check_all_or_nothing(action.arguments, reads: ["ship status"], ignored_files: ignored_files)
+  })
+}
+
+test "a report that can't be kept isn't sent" with scenarios {
+  with_offices(() => {
+    write_file("ship/unconfirmed", "a file is in the way")
+    expect run_command("ship encode note").exit_code == 2
+    expect backlog_of("ship") == [] and read_file_bytes("ship/outbox/report-1.pkt") is none
   })
 }
 
