@@ -33,6 +33,21 @@ pub fn Backlog.missing(self) -> List<Size> {
   @kept.filter(report => report.is_missing).map(report => report.label.serial)
 }
 
+// Whether it keeps this report, whatever its marks.
+pub spec fn Backlog.holds(self, report: Kept) -> Bool {
+  any held in @kept {
+    held.label == report.label and held.fingerprint == report.fingerprint
+  }
+}
+
+// Whether a receipt answers one of its queries, and says that this report has arrived.
+pub spec fn Backlog.is_confirmed(self, serial: Size, receipt: Receipt) -> Bool {
+  asked = @asked.get(receipt.number - 1) else return false
+  serials = spans.numbers(asked.serials)
+  receipt.fingerprint == asked.fingerprint
+    and any at in 0..serials.size { serials[at] == serial and receipt.confirms(at) }
+}
+
 // `sent` is the report's packet.
 pub fn Backlog.keep(edit self, label: Label, sent: [u8]) -> Kept {
   report = Kept { label, fingerprint: packet.fingerprint(sent) }
@@ -52,6 +67,13 @@ pub fn Backlog.ask(edit self) -> Query? {
 // Drops the reports that a receipt confirms, and marks the others that it covers. Returns how many
 // it dropped.
 pub fn Backlog.settle(edit self, receipt: Receipt) -> Int {
+  claim if fails { identical(self, old self) }
+  claim if succeeds {
+    every report in old @kept {
+      @holds(report) != (old self).is_confirmed(report.label.serial, receipt)
+    }
+  }
+
   asked = @asked.get(receipt.number - 1) else fail Refusal.unknown_query(receipt.number)
   serials = spans.numbers(asked.serials)
   if receipt.fingerprint != asked.fingerprint or receipt.flags.size != serials.size.ceil_div(8) {
@@ -77,6 +99,10 @@ pub fn Backlog.settle(edit self, receipt: Receipt) -> Int {
 
 // The reports with these numbers, once each and in rising order.
 pub fn Backlog.select(self, serials: [Size]) -> List<Kept> {
+  claim if succeeds {
+    every report in result { @kept.has(report) }
+  }
+
   unconfirmed = Set.of(@unconfirmed())
   unknown = serials.filter(serial => not unconfirmed.has(serial))
   if unknown.min() is some(serial) { fail Refusal.not_kept(serial) }
@@ -87,6 +113,8 @@ pub fn Backlog.select(self, serials: [Size]) -> List<Kept> {
 
 // Records that these reports have been posted again, in packets of this size altogether.
 pub fn Backlog.add_repeats(edit self, serials: Set<Size>, size: Int) {
+  claim every report in old @kept { @holds(report) }
+
   @bytes_sent += size
   for edit report in @kept {
     if serials.has(report.label.serial) {

@@ -42,6 +42,17 @@ pub fn resend(dir: Path, edition: Size?) -> Text {
 }
 
 pub fn encode(dir: Path, text: [u8]) -> Text {
+  // The report is in the saved backlog, under its number and its text, and so is its copy.
+  claim if succeeds {
+    last folder.post(_, _, sent) returned _
+      and sent is :report(report)
+      and last folder.keep(_, kept, bytes) returned _
+      and last folder.save(_, now) returned _
+      and now.backlog.holds(kept)
+      and kept.label == Label.of(report.serial, text)
+      and kept.fingerprint == packet.fingerprint(bytes)
+  }
+
   _lock = folder.lock(dir)
   var office = folder.load(dir)
   report = office.sender.encode(text)
@@ -68,6 +79,8 @@ pub data Repeats { lines: List<Text> = [], damaged: List<Size> = [] }
 
 // With no numbers, it repeats the reports that are missing.
 pub fn repeat(dir: Path, serials: [Size]) -> Repeats {
+  claim if fails Refusal(_) { folder.save never called and folder.repost never called }
+
   _lock = folder.lock(dir)
   var office = folder.load(dir)
   chosen =
@@ -105,7 +118,10 @@ pub fn receive(dir: Path, bytes: [u8]) -> Text {
 
   // A packet that's refused changes nothing.
   claim if fails Refusal(_) {
-    folder.save never called and folder.post never called and folder.deliver never called
+    folder.save never called
+      and folder.post never called
+      and folder.deliver never called
+      and folder.drop_copies never called
   }
 
   // A sound report is never refused, and its text is delivered unless it has arrived before.

@@ -109,6 +109,10 @@ pub fn deliver(dir: Path, serial: Size, text: [u8]) -> Text {
 }
 
 pub fn keep(dir: Path, report: Kept, sent: [u8]) {
+  claim before io.save(_, bytes, durable) { durable and bytes == sent }
+  claim if succeeds { io.save returned _ }
+  claim never uses files except [io.make_folders, io.save]
+
   _ = replace_file(dir, "unconfirmed", copy_name(report), sent)
 }
 
@@ -123,6 +127,10 @@ pub fn read_copy(dir: Path, report: Kept) -> List<u8>? {
 
 // Puts a report's packet in the outbox again, and returns its name in the office's folder.
 pub fn repost(dir: Path, serial: Size, sent: [u8]) -> Text {
+  claim before io.save(_, bytes) { bytes == sent }
+  claim if succeeds { io.save returned _ }
+  claim never uses files except [files.read, io.make_folders, io.save]
+
   add_report_file(dir, "outbox", serial, "pkt", sent)
 }
 

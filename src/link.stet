@@ -1,6 +1,7 @@
 // What holds between a sender and a receiver. This is only here to be proved and tested.
 import ./book { Book }
 import ./packet { Proposal, Report, Route, Stamp }
+import ./queries { Label, Query }
 import ./receiver { Receiver }
 import ./sender { Sender }
 
@@ -72,3 +73,25 @@ pub fn Link.send_report(edit self, text: [u8]) -> Report {
 }
 
 pub fn Link.deliver_report(edit self, report: Report) -> List<u8>? { @to.receive(report) }
+
+// A report that has arrived is always confirmed, so none is repeated for ever.
+pub proof fn arrivals_are_known(to: Receiver, serial: Size, text: [u8]) {
+  claim if to.has_arrived(serial, text) { to.knows(Label.of(serial, text)) }
+}
+
+// A serial number takes at most five bytes, for an office's first 34 billion reports.
+pub proof fn asking_is_cheap(query: Query, arrived: [Bool]) {
+  require arrived.size == query.labels.size
+  require every label in query.labels { label.serial < 1 << 35 }
+  claim packet.sent_size(:query(query)) + packet.sent_size(:receipt(query.receipt(arrived)))
+    <= 40 + 14 * query.labels.size
+
+  labels_are_short(query.labels)
+}
+
+proof fn labels_are_short(labels: [Label]) {
+  require every label in labels { label.serial < 1 << 35 }
+  claim labels.flat_map(queries.label_bytes).size <= 13 * labels.size
+
+  if labels.size > 0 { labels_are_short(labels[..labels.size - 1]) }
+}

@@ -83,6 +83,44 @@ claim before folder.save(_, now) {
     and now.receiver.book.additions.starts_with(was.receiver.book.additions)
 }
 
+// A report is only posted once a copy of its packet is on disk.
+claim before folder.post(_, office, sent) {
+  if sent is :report(_) {
+    last folder.keep(_, _, kept) returned _
+      and packet.is_sealed(kept, packet.packet_bytes(sent), office.outgoing())
+  }
+}
+
+// A report only leaves the backlog because of a receipt that confirms it.
+claim before folder.save(_, now) {
+  last folder.load(_) returned was and every report in was.backlog.kept {
+    now.backlog.holds(report)
+      or (last packet.decode(_, _) returned some(:receipt(receipt))
+        and was.backlog.is_confirmed(report.label.serial, receipt))
+  }
+}
+
+// Copies are only dropped by the backlog that's saved.
+claim before folder.drop_copies(_, backlog) {
+  last folder.save(_, saved) returned _ and backlog == saved.backlog
+}
+
+// A receipt is only posted once the arrivals that it reports are saved.
+claim before folder.post(_, _, sent) {
+  if sent is :receipt(receipt) {
+    last folder.save(_, saved) returned _
+      and last packet.decode(_, _) returned some(:query(query))
+      and saved.receiver.is_answer(receipt, query)
+  }
+}
+
+// A repeat has the fingerprint of the packet that was kept under its number.
+claim before folder.repost(_, serial, sent) {
+  last folder.load(_) returned was and any report in was.backlog.kept {
+    report.label.serial == serial and report.fingerprint == packet.fingerprint(sent)
+  }
+}
+
 claim never uses files except [
   files.read,
   folder.create,

@@ -37,6 +37,9 @@ pub data Receipt { number: Size, fingerprint: u64, flags: List<u8> }
 
 pub fn Query.receipt(self, arrived: [Bool]) -> Receipt {
   require arrived.size == @labels.size
+  claim result.number == @number and result.fingerprint == @fingerprint()
+  claim result.flags.size == arrived.size.ceil_div(8)
+  claim every at in 0..arrived.size { result.confirms(at) == arrived[at] }
 
   var flags = List.filled(arrived.size.ceil_div(8), u8(0))
   for at, has_arrived in arrived {

@@ -6,7 +6,7 @@ import ./book { Book }
 import ./ledger { Ledger }
 import ./packet { Proposal, Report, Stamp }
 import ./pieces
-import ./queries { Query, Receipt }
+import ./queries { Label, Query, Receipt }
 import ./refusal { Refusal }
 import ./search { Search }
 import ./spans { Span }
@@ -96,8 +96,23 @@ pub fn Receiver.receive(edit self, report: Report) -> List<u8>? {
   text
 }
 
+// Whether it has recorded a report with this number, and with this digest or CRC.
+pub spec fn Receiver.knows(self, label: Label) -> Bool {
+  @arrived.has((label.serial, label.crc)) or any report in @digests {
+    report.0 == label.serial and queries.short_digest(report.1) == label.digest
+  }
+}
+
+pub spec fn Receiver.is_answer(self, receipt: Receipt, query: Query) -> Bool {
+  receipt.number == query.number
+    and receipt.fingerprint == query.fingerprint()
+    and every at in 0..query.labels.size { receipt.confirms(at) == @knows(query.labels[at]) }
+}
+
 // Says which of a query's reports have arrived by now.
 pub fn Receiver.answer(edit self, query: Query) -> Receipt {
+  claim @is_answer(result, query)
+
   for label in query.labels { @highest_asked = max(@highest_asked, label.serial) }
 
   known = Set.of(@digests.map(((serial, digest)) => (serial, queries.short_digest(digest))))
