@@ -63,6 +63,7 @@
   So is one for a query that a restore made it forget.
 - `repeat` posts each report once, in rising order. If a number isn't kept, it posts nothing, and
   names the lowest such. If a kept copy is lost or damaged, it posts the others, and exits with 2.
+- Taking a receipt also removes the copies of reports that a restore made the office forget.
 - "Repeats and queries took" leaves out receipts. None of the three is in any other figure.
 - Counts have thousands commas, and the numbers of reports and queries don't.
 - If `query` or `repeat` is interrupted, its packets may be in the outbox and not yet recorded.

@@ -48,10 +48,11 @@ the output was lost but the work may be done, so look in the outbox before you e
 
 | If | Then |
 |-|-|
-| A report is lost or damaged | Carry the same packet again. Encoding it again makes a new report. |
+| A report is lost or damaged | Run `phrasebook ship repeat 7`, or find which with a query (see below). Encoding it again makes a new report. |
+| A query or its receipt is lost | Run `phrasebook ship query` again. |
 | A proposal or its acknowledgment is lost | Run `phrasebook ship resend`. Until it's acknowledged, reports use the edition before. |
 | The ship shows a higher cost for edition 1's phrases than the shore does | The last resend was lost, and an earlier attempt was acknowledged. No harm is done. `phrasebook ship resend 1` makes them agree, at the cost of one more attempt. |
-| The shore says that edition 1 is missing | Run `phrasebook ship resend 1`, and then receive the report again. |
+| The shore says that edition 1 is missing | Run `phrasebook ship resend 1`, and then receive the report again, or repeat it. |
 | The offices' editions differ, as after the sender is restored from an old backup | Reports still work in the last edition that they share. To learn more phrases, make new folders at both ends, with a new name for one office (`aurora-2`), so that they refuse the old packets. Keep the old folders for late reports. |
 
 Studying a year of daily reports (1 MB) takes about a second, and 27 MB takes about 25 seconds and
@@ -59,18 +60,56 @@ Studying a year of daily reports (1 MB) takes about a second, and 27 MB takes ab
 encode or receive a report takes up to about a third of a second and 30 MB for each megabyte.
 Packets are checksummed against accidents, but aren't encrypted or signed.
 
+## Finding lost reports
+
+`encode` keeps a copy of each report in unconfirmed/, until a receipt says that it has arrived. So
+you can clear the outbox, and later ask what arrived and repeat only what didn't:
+
+    phrasebook ship encode day1.txt                     # The link loses this one.
+    phrasebook ship query
+    phrasebook shore receive ship/outbox/query-1.pkt
+    phrasebook ship receive shore/outbox/receipt-1.pkt  # receipt 1: 1 newly confirmed, 1 missing
+    phrasebook ship repeat
+    phrasebook shore receive ship/outbox/report-2.pkt
+
+`repeat 4 7` posts those unconfirmed reports, missing or not. A repeated report stays unconfirmed
+until a later receipt. Several queries may be under way, and their receipts may come in any order.
+All of this works from the shore too. `status` has up to three lines under what an office sends:
+
+    Unconfirmed: 1, 4-6
+    Missing: 1
+    Repeats and queries took 1,204 bytes
+
+Under what it receives, `Missing:` lists the numbers that it has heard of or passed, and lacks.
+
+Both offices need this version before you query, since an earlier one calls a query damaged. It
+opens their folders as they are, but an earlier version can't read a state that it has saved.
+Reports that were encoded before the upgrade aren't kept.
+
+## After a restore
+
+Back up an office's whole folder, since the kept copies aren't in its state file. A restored sender
+forgets the reports and queries since its backup, and uses their numbers again. The other office
+tells them apart by their text, and receipts for forgotten queries are refused. Two risks remain:
+
+- If a new edition has the same CRC-32 as a forgotten one, and the old acknowledgment arrives,
+  reports decode to the wrong text without warning. That's one chance in four billion for ordinary
+  text, but certain for phrases of the same size that each end with their own CRC-32.
+- A new report with the same number and text as a forgotten one that arrived is taken for a
+  duplicate. It's confirmed, and isn't delivered again.
+
 ## What's proved
 
 Of the commands themselves:
 
-- **Only acknowledged editions are used.** A report is only posted in the edition that's saved as
-  acknowledged, and that only advances to an edition whose number and fingerprint a received
+- **Only acknowledged editions are used.** A new report is only posted in the edition that's saved
+  as acknowledged, and that only advances to an edition whose number and fingerprint a received
   acknowledgment has matched.
 - **Reports arrive byte for byte.** The packet that `encode` writes spells exactly the file that it
   read. At an office that holds the same edition, however many more it has accepted since, `decode`
   prints exactly that text and `receive` writes it out, unless it's recorded as having arrived.
   Neither refuses the packet. That the two offices hold the same edition is proved below, unless
-  one is restored from a backup. Then it rests on a 32-bit fingerprint (see NOTES.md).
+  one is restored from a backup. Then it rests on a 32-bit fingerprint (see "After a restore").
 - **Editions are kept.** No command changes or drops an edition that it has loaded, and the bytes
   that are saved read back as the same office. A proposal or an acknowledgment is only posted after
   an edition with exactly the proposed phrases has been saved.
@@ -80,6 +119,16 @@ Of the commands themselves:
   are right is only tested.
 - **A refused packet changes nothing.** A packet is only taken if its checksum is right for the two
   offices' names. One that's refused writes no file, and nor does `decode`.
+- **A report stays in the backlog until a receipt confirms it.** `encode` saves a copy of the packet
+  before it posts it, and only succeeds with the report in the saved backlog. No command takes it
+  out, except on a receipt that has the number and fingerprint of a saved query, and flags the report
+  as arrived. That a query lists the right reports, and which files are then removed, are only tested.
+- **A receipt says what's recorded.** It's only posted after the receiver's state is saved. It flags
+  just the reports for which that has an arrival with the same number and the same first 32 bits of
+  SHA-256, or the same CRC-32 if the first version recorded it (see NOTES.md).
+- **A repeat is the kept packet,** going by 64 bits of its SHA-256. A refused `repeat` posts nothing.
+- **Asking is cheap.** A query and its receipt take at most 40 bytes, plus 14 for each report, for an
+  office's first 34 billion reports.
 
 Of a sender and a receiver in memory, whose packets may arrive late, twice or never, but undamaged,
 and neither of which is restored from a backup:
@@ -107,6 +156,12 @@ and neither of which is restored from a backup:
   twice. The sender's ledger has every report and proposal that it sent. The receiver's has the
   reports that arrived, and each edition's attempts up to the latest that arrived. So the ledgers
   differ while a report or an edition's last attempt is missing, and are the same once it arrives.
+- Over a link that loses, repeats and reorders queries and receipts too, and with the sender restored
+  at any time, against a model that compares whole texts: a report is only confirmed once that very
+  text has been delivered, the right ones are marked as missing, and a repeat is delivered and
+  counted once. From each such state, a query, its receipt and a `repeat` deliver every unconfirmed
+  report. The model's reports are in edition 0. A receiver that has lost an edition needs `resend`.
+- Confirmed reports' copies are removed, and no others that the backlog lists.
 - Damaged and misaddressed packets, and those from another dictionary, are refused. This relies on
   32-bit checksums and fingerprints. So are malformed ones whose checksum is right.
 - Which files `propose` studies, that `receive` goes through all of its packets, and the tables that
