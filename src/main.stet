@@ -29,7 +29,7 @@ claim before folder.save(_, now) {
         and sender.adds_paying_edition(was.sender.book, now.sender.book, reports)))
 }
 
-// No report is sent in any edition but the acknowledged one.
+// No new report is sent in any edition but the acknowledged one. A repeat keeps its own.
 claim before folder.post(_, office, sent) {
   if sent is :report(report) { report.edition.number == office.sender.acknowledged }
 }
