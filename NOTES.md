@@ -1,10 +1,11 @@
 # Notes
 
 ## Open questions
-- **May an arrival that's only recorded by its CRC-32 confirm a report?** The first version recorded
-  them so, and `receive` takes a report with that number and CRC for a duplicate. A receipt says the
-  same, or the report could never be confirmed. If a restore reuses such a number, a different text
-  is wrongly confirmed one time in four billion, but always if both texts end with their own CRC-32.
+- **May `repeat --edition` use an edition that's proposed, but not yet acknowledged?** The ticket only
+  refuses one that was never proposed, but SPEC.md and rule 1 forbid this too, and the other office
+  may not be able to read it. So it's refused, with `edition 2 isn't acknowledged yet. If it was
+  lost, use resend`. That's only once there's a report to repeat: `report 7 isn't kept here` and
+  `no report is missing` come first.
 
 ## Rules that must always hold
 1. My report only uses an edition that the other office has acknowledged.
@@ -18,10 +19,12 @@
    counts once.
 7. A report stays kept until that very text has been delivered at the other office, even if a
    restore made me reuse its number (barring a chance of one in four billion).
-8. However often I repeat a report, it's delivered once and counted once.
+8. However often I repeat a report, and in whichever editions, it comes out byte for byte, and is
+   delivered once and counted once.
 9. Once the link works, a query, its receipt and a `repeat` deliver every unconfirmed report.
 10. A query and its receipt together take at most 40 bytes, plus 14 for each report asked about.
 11. Existing packets keep their bytes, and existing offices still open.
+12. Repeating a report never changes what's kept, or the edition that new reports use.
 
 ## Other rules
 - A phrase's transmission cost is the bytes of its own entry in a proposal. The packet around the
@@ -63,6 +66,8 @@
   So is one for a query that a restore made it forget.
 - `repeat` posts each report once, in rising order. If a number isn't kept, it posts nothing, and
   names the lowest such. If a kept copy is lost or damaged, it posts the others, and exits with 2.
+- `repeat --edition 9` is refused if edition 9 was never proposed, even when nothing is missing, and
+  ahead of any number that isn't kept. Its line names the edition even if that's the original's.
 - Taking a receipt also removes the copies of reports that a restore made the office forget.
 - "Repeats and queries took" leaves out receipts. None of the three is in any other figure.
 - Counts have thousands commas, and the numbers of reports and queries don't.
