@@ -138,3 +138,25 @@ pub fn Sender.encode(edit self, text: [u8]) -> Report {
   @ledger.add_report(report, search)
   report
 }
+
+// An edition with its phrases indexed, which takes too long to do for each of many reports.
+pub data Edition { stamp: Stamp, index: Trie }
+
+// Any edition up to the acknowledged one will do, since each was acknowledged before the next.
+pub fn Sender.acknowledged_edition(self, number: Size) -> Edition {
+  if number > @acknowledged { fail Refusal.awaiting_acknowledgment(number) }
+  Edition { stamp: @book.stamp(number), index: Trie(@book.phrases(number)) }
+}
+
+// Writes one of its own reports again, with the same number and text. The ledger already has it.
+pub fn Sender.rewrite(self, report: Report, edition: Edition) -> Report {
+  require @book.has(report.edition)
+
+  text = pieces.expand(report.pieces, @book.phrases(report.edition.number))
+    else panic("a report only uses its edition's phrases")
+  Report {
+    edition: edition.stamp,
+    serial: report.serial,
+    pieces: splitter.split(Search(edition.index, text)),
+  }
+}

@@ -1,4 +1,5 @@
-import ./samples { repair_reports, supply_report, supply_reports }
+import ./model { least_size }
+import ./samples { repair_report, repair_reports, supply_report, supply_reports }
 
 fn Sender.propose_or_panic(edit self, reports: [List<u8>]) -> Proposal {
   (@propose(reports) else panic("the samples are worth an edition")).proposal
@@ -59,4 +60,37 @@ test "an edition has to pay for its packets too" {
   expect sender.propose(List.filled(2, "abcdefghijklmnopqrstuv".bytes)) is none
   expect sender.propose(List.filled(2, "abcdefghijklmnopqrstuvw".bytes))
     is some(Offer { saved: 46, cost: 45, .. })
+}
+
+// Edition 1 is for supplies, and edition 2 adds repairs.
+fn sender_with_two_editions() -> Sender {
+  var sender = Sender()
+  for reports in [supply_reports(5), repair_reports(5)] {
+    sender.acknowledge(sender.propose_or_panic(reports).edition)
+  }
+
+  sender
+}
+
+test "a report is rewritten as the cheapest mix, from any edition to any other" {
+  var sender = sender_with_two_editions()
+  text: List<u8> = each(supply_report(9) + repair_report(9), [0, 255], [])
+  _ = sender.encode("This takes number 1.")
+  var report = sender.encode(text)
+  for number in [Size(each(0..=2)), Size(each(0..=2))] {
+    report = sender.rewrite(report, sender.acknowledged_edition(number))
+    phrases = sender.book.phrases(number)
+    expect (report.serial, report.edition) == (2, sender.book.stamp(number))
+    expect pieces.expand(report.pieces, phrases) == text
+    expect report.pieces.sum(piece => piece.size()) == least_size(phrases, text)
+  }
+}
+
+test "no report can be rewritten in an edition until it's acknowledged" {
+  var sender = Sender()
+  edition = sender.propose_or_panic(supply_reports(5)).edition
+  expect sender.acknowledged_edition(1) fails Refusal.awaiting_acknowledgment(1)
+
+  sender.acknowledge(edition)
+  expect sender.acknowledged_edition(1).stamp == edition
 }
