@@ -10,6 +10,7 @@ import ./folder { Office }
 import ./packet { Proposal, Report, Stamp }
 import ./queries { Label, Query, Receipt }
 import ./refusal { Refusal }
+import ./sender { Edition }
 
 pub fn init(dir: Path, name: Str, peer: Str) -> Text {
   folder.create(dir, name, peer)
@@ -77,33 +78,48 @@ pub fn ask(dir: Path) -> Text {
 // `damaged` has the reports that couldn't be repeated, since their copies are lost or damaged.
 pub data Repeats { lines: List<Text> = [], damaged: List<Size> = [] }
 
-// With no numbers, it repeats the reports that are missing.
-pub fn repeat(dir: Path, serials: [Size]) -> Repeats {
+// With no numbers, it repeats the reports that are missing. With no edition, it posts their copies.
+pub fn repeat(dir: Path, serials: [Size], edition: Size?) -> Repeats {
   claim if fails Refusal(_) { folder.save never called and folder.repost never called }
+  claim if edition is none { rewrite never called }
 
   _lock = folder.lock(dir)
   var office = folder.load(dir)
+  if edition is some(number) and number > office.sender.book.latest() {
+    fail Refusal.never_proposed(number)
+  }
+
   chosen =
     office.backlog.select(if serials.is_empty() { office.backlog.missing() } else { serials })
   if chosen.is_empty() { return Repeats { lines: ["no report is missing"] } }
 
+  target = edition.map(number => office.sender.acknowledged_edition(number))
+  again = edition.map(number => "again in edition {number}") else "again"
   var repeats = Repeats {}, posted = Set<Size>(), size = 0
   for report in chosen {
     serial = report.label.serial
-    sent = folder.read_copy(dir, report) else {
+    original = folder.read_copy(dir, report) else {
       repeats.damaged.push(serial)
       continue
     }
 
+    sent = if target is some(wanted) { rewrite(office, original, wanted) } else { original }
     name = folder.repost(dir, serial, sent)
     posted.add(serial)
     size += sent.size
-    repeats.lines.push("report {serial} again, {byte_count(sent.size)}: send {name}")
+    repeats.lines.push("report {serial} {again}, {byte_count(sent.size)}: send {name}")
   }
 
   office.backlog.add_repeats(posted, size)
   folder.save(dir, office)
   repeats
+}
+
+// `original` is a kept packet, which has matched its fingerprint.
+fn rewrite(office: Office, original: [u8], edition: Edition) -> List<u8> {
+  some(:report(report)) =
+    packet.decode(original, office.outgoing()) else panic("only this office's reports are kept")
+  packet.encode(:report(office.sender.rewrite(report, edition)), office.outgoing())
 }
 
 // Whether these bytes are a report from the office's peer, which spells this text.

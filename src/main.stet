@@ -29,7 +29,7 @@ claim before folder.save(_, now) {
         and sender.adds_paying_edition(was.sender.book, now.sender.book, reports)))
 }
 
-// No new report is sent in any edition but the acknowledged one. A repeat keeps its own.
+// No new report is sent in any edition but the acknowledged one. Repeats are covered below.
 claim before folder.post(_, office, sent) {
   if sent is :report(report) { report.edition.number == office.sender.acknowledged }
 }
@@ -114,10 +114,15 @@ claim before folder.post(_, _, sent) {
   }
 }
 
-// A repeat has the fingerprint of the packet that was kept under its number.
+// A repeat is the packet that was kept under its number, going by its fingerprint, or is rewritten
+// from that.
 claim before folder.repost(_, serial, sent) {
   last folder.load(_) returned was and any report in was.backlog.kept {
-    report.label.serial == serial and report.fingerprint == packet.fingerprint(sent)
+    report.label.serial == serial
+      and (report.fingerprint == packet.fingerprint(sent)
+        or (last commands.rewrite(_, original, _) returned rewritten
+          and report.fingerprint == packet.fingerprint(original)
+          and sent == rewritten))
   }
 }
 
@@ -147,7 +152,7 @@ type Command =
   | resend(edition: Size?)  // repeat a proposal (by default, the unacknowledged one)
   | encode(report: cli.FileOrDash)  // put a report's packet in the outbox
   | query  // ask which of the unconfirmed reports have arrived
-  | repeat(reports: List<Size>)  // post reports again (by default, the missing ones)
+  | repeat(reports: List<Size>, Repeat)  // post reports again (by default, the missing ones)
   | receive(packets: Files)  // take in packets from the other office
   | decode(packet: cli.FileOrDash)  // print a report's text, and record nothing
   | status  // show the editions, and whether each phrase has repaid its cost
@@ -158,6 +163,12 @@ data Names {
 } where name != peer, "--name and --peer have to differ"
 
 Names is cli.Cli { name as "--name NAME", peer as "--peer NAME" }
+
+data Repeat {
+  edition: Size?,  // write them in edition N, and not as they were first sent
+}
+
+Repeat is cli.Cli { edition as "--edition N" }
 
 type Name = Text where not it.is_blank(), "can't be blank"
 type Files = List<cli.File> where it.size > 0
@@ -219,8 +230,8 @@ fn receive_all(dir: Path, files: [cli.File]) -> u8 {
 }
 
 // One damaged copy doesn't hold up the others. Returns the exit code.
-fn repeat_all(dir: Path, serials: [Size]) -> u8 {
-  repeats = commands.repeat(dir, serials)
+fn repeat_all(dir: Path, serials: [Size], edition: Size?) -> u8 {
+  repeats = commands.repeat(dir, serials, edition)
   for line in repeats.lines { Console.print(line) }
 
   var code: u8 = 0
@@ -249,7 +260,7 @@ fn run(dir: Path, command: Command) -> u8 {
     :resend(edition) => Console.print(commands.resend(dir, edition))
     :encode(report) => Console.print(commands.encode(dir, read_input(report)))
     :query => Console.print(commands.ask(dir))
-    :repeat(reports) => return repeat_all(dir, reports)
+    :repeat(reports, options) => return repeat_all(dir, reports, options.edition)
     :receive(packets) => return receive_all(dir, packets)
     :decode(packet) => io.write_stdout(commands.decode(dir, read_input(packet)))
     :status => io.write_stdout(commands.status(dir))

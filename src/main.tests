@@ -602,6 +602,134 @@ test "a query or a receipt is refused by decode, and if it's damaged or misaddre
   })
 }
 
+// ## Repeats in another edition
+
+test "a later edition makes a repeat shorter, and each ledger counts the first packet that it saw"
+    with scenarios {
+  with_offices(() => {
+    expect output_of("ship encode water4")
+      == "report 1 in edition 0, 55 bytes as 67: send outbox/report-1.pkt\n"
+    agree_on_water()
+    before = output_of("ship status")
+    expect output_of("ship repeat --edition 1 1")
+      == "report 1 again in edition 1, 17 bytes: send outbox/report-1-2.pkt\n"
+    expect output_of("shore receive ship/outbox/report-1-2.pkt ship/outbox/report-1.pkt") == """
+      report 1 in edition 1, 55 bytes: read inbox/report-1.txt
+      report 1 has arrived before
+
+      """
+    expect contents("shore/inbox/report-1.txt") == contents("water4")
+
+    expect output_of("ship status")
+      == before.replace("Unconfirmed: 1\n", "Unconfirmed: 1\nRepeats and queries took 17 bytes\n")
+    expect before.contains("\n1 report, 55 bytes as 67. ")
+    expect output_of("shore status").contains("\n1 report, 55 bytes as 17. ")
+  })
+}
+
+test "missing reports fall back on an earlier edition, when the shore has lost theirs"
+    with scenarios {
+  with_offices(() => {
+    backup = contents("shore/state")
+    agree_on_water()
+    write_file("shore/state", backup)
+    for day in 1..=2 { _ = output_of("ship encode water{day}") }
+    remove_file("ship/outbox/report-2.pkt")
+    _ = output_of("ship query")
+    _ = output_of("shore receive ship/outbox/query-1.pkt")
+    _ = output_of("ship receive shore/outbox/receipt-1.pkt")
+
+    expect output_of("ship repeat --edition 0") == """
+      report 1 again in edition 0, 67 bytes: send outbox/report-1-2.pkt
+      report 2 again in edition 0, 67 bytes: send outbox/report-2.pkt
+
+      """
+    expect backlog_of("ship")[..2] == ["Unconfirmed: 1-2", "Repeats and queries took 158 bytes"]
+    expect output_of("ship repeat --edition 0") == "no report is missing\n"
+    expect output_of("ship receive shore/outbox/receipt-1.pkt")
+      == "receipt 1: 0 newly confirmed, 0 missing\n"
+
+    _ = output_of("shore receive ship/outbox/report-1-2.pkt ship/outbox/report-2.pkt")
+    for day in 1..=2 {
+      expect contents("shore/inbox/report-{day}.txt") == contents("water{day}")
+    }
+
+    _ = output_of("ship query")
+    _ = output_of("shore receive ship/outbox/query-2.pkt")
+    expect output_of("ship receive shore/outbox/receipt-2.pkt")
+      == "receipt 2: 2 newly confirmed, 0 missing\n"
+  })
+}
+
+test "a repeat in another edition changes neither the kept copy nor the edition of new reports"
+    with scenarios {
+  with_offices(() => {
+    agree_on_water()
+    _ = output_of("ship encode water4")
+    original = contents("ship/outbox/report-1.pkt")
+    _ = output_of("ship repeat --edition 0 1")
+    expect copies().map(path => contents(path)) == [original]
+
+    expect output_of("ship repeat 1") == "report 1 again, 17 bytes: send outbox/report-1.pkt\n"
+    expect output_of("ship repeat 1 1 --edition 1")
+      == "report 1 again in edition 1, 17 bytes: send outbox/report-1.pkt\n"
+    expect output_of("ship encode water4")
+      == "report 2 in edition 1, 55 bytes as 17: send outbox/report-2.pkt\n"
+  })
+}
+
+// Edition 1 is proposed and not acknowledged, and edition 2 isn't proposed.
+test "a repeat in an edition that the shore may not have is refused, and changes nothing"
+    with scenarios {
+  unacknowledged = "edition 1 isn't acknowledged yet. If it was lost, use resend"
+  (arguments, message) = each(
+    ("--edition 9", "this office hasn't proposed edition 9"),
+    ("--edition 2 1", "this office hasn't proposed edition 2"),
+    ("--edition 9 1 7", "this office hasn't proposed edition 9"),
+    ("--edition 0 1 7", "report 7 isn't kept here"),
+    ("--edition 1 1 7", "report 7 isn't kept here"),
+    ("--edition 1 1", unacknowledged),
+    ("--edition 1", unacknowledged),
+  )
+  with_offices(() => {
+    lose_first_report()
+    _ = output_of("ship receive shore/outbox/receipt-1.pkt")
+    _ = output_of(propose_water)
+    before = main_host().edit_disk(disk => copy disk.files)
+    expect run_command("ship repeat {arguments}") == complaint(1, message)
+    expect main_host().edit_disk(disk => copy disk.files) == before
+  })
+}
+
+test "with nothing missing, only an edition that was never proposed is refused" with scenarios {
+  with_offices(() => {
+    expect run_command("ship repeat --edition 1")
+      == complaint(1, "this office hasn't proposed edition 1")
+    _ = output_of(propose_water)
+    expect output_of("ship repeat --edition 1") == "no report is missing\n"
+  })
+}
+
+test "a copy that's lost or damaged isn't rewritten, and doesn't hold up the next" with scenarios {
+  with_offices(() => {
+    for day in 1..=2 { _ = output_of("ship encode water{day}") }
+    agree_on_water()
+    match each(0..3) {
+      0 => remove_file(copies()[0])
+      1 => write_file(copies()[0], "noise")
+      else => write_file(copies()[0], contents(copies()[1]))  // It's sound, but another report's.
+    }
+
+    expect run_command("ship repeat --edition 1 1 2") == CommandResult {
+      exit_code: 2,
+      stdout: "report 2 again in edition 1, 17 bytes: send outbox/report-2-2.pkt\n",
+      stderr: "phrasebook: the kept copy of report 1 is lost or damaged\n",
+    }
+
+    expect backlog_of("ship")[..2] == ["Unconfirmed: 1-2", "Repeats and queries took 17 bytes"]
+  })
+}
+
 // ## Crashes, and commands that run at the same time
 
 // The ship has a packet of each kind from the shore to take in, and two reports unconfirmed.
