@@ -1,7 +1,10 @@
 // A sender and a receiver, joined by a link that loses, repeats and reorders their packets.
 import ./ledger { Balance, Ledger }
 import ./packet { Packet }
+import ./refusal { Refusal }
 import ./samples { repair_report, supply_report }
+import ./search { Search }
+import ./trie { Trie }
 
 const route = Route.between("aurora", "bergen")
 
@@ -15,19 +18,30 @@ fn Topic.report(self, day: Int) -> List<u8> {
   }
 }
 
-// Every packet stays on the link, so it can arrive any number of times, or never. `deliver` counts
-// back from the newest.
-type Step = propose(Topic) | resend | resend_first | report(Topic) | deliver(u8) | deliver_newest
+// Every packet stays on the link, so it can arrive any number of times, or never. `deliver` and
+// `repeat` count back from the newest.
+type Step =
+  | propose(Topic)
+  | resend
+  | resend_first
+  | report(Topic)
+  | repeat(age: Few, edition: Few)
+  | deliver(u8)
+  | deliver_newest
 
-// What the ship did with a report: its text, and what its ledger gained, by phrase number.
+type Few = Int where 0 <= it <= 3
+
+// A report's text, and what a ledger gains by its packet, by phrase number.
 data Sent { text: List<u8>, uses: List<Int>, saved: List<Int> }
 
 type World {
   ship: Sender = Sender(),
   shore: Receiver = Receiver(),
   packets: List<List<u8>> = [],
-  arrived: Set<Size> = Set(),  // positions in `packets`
-  reports: List<Sent> = [],    // by serial number, from 1
+  arrived: Set<Size> = Set(),        // positions in `packets`, but only the first for each report
+  reports: List<Sent> = [],          // by serial number, from 1
+  kept: List<Report> = [],           // the same
+  repeats: Map<Size, Sent> = Map(),  // by position in `packets`
   delivered: Set<Size> = Set(),
   heard: Set<Size> = Set.of([Size(0)]),  // the editions whose acknowledgments have reached the ship
 }
@@ -39,7 +53,7 @@ fn World.packet(self, at: Size) -> Packet {
 }
 
 fn World.deliver(edit self, at: Size) {
-  @arrived.add(at)
+  if not (@packet(at) is :report(heard) and @delivered.has(heard.serial)) { @arrived.add(at) }
   match @packet(at) {
     :proposal(proposal) => @post(:acknowledgment(@shore.accept(proposal)))
     :acknowledgment(edition) => {
@@ -64,6 +78,29 @@ fn World.send_report(edit self, text: [u8]) {
   uses = List.filled_by(after.size, number => after[number].uses - before[number].uses)
   saved = List.filled_by(after.size, number => after[number].saved - before[number].saved)
   @reports.push(Sent { text, uses, saved })
+  @kept.push(report)
+  @post(:report(report))
+}
+
+fn World.repeat(edit self, serial: Size, edition: Size) {
+  if not @heard.has(edition) {
+    expect @ship.acknowledged_edition(edition) fails Refusal.awaiting_acknowledgment(_)
+    return
+  }
+
+  report = @ship.rewrite(@kept[serial - 1], @ship.acknowledged_edition(edition))
+  expect (report.serial, report.edition.number) == (serial, edition)
+
+  text = @reports[serial - 1].text
+  var alone = Ledger()
+  alone.add_report(report, Search(Trie(@ship.book.phrases(edition)), text))
+  gains = @balances(alone)
+  @repeats[@packets.size] = Sent {
+    text,
+    uses: gains.map(gain => gain.uses),
+    saved: gains.map(gain => gain.saved),
+  }
+
   @post(:report(report))
 }
 
@@ -89,7 +126,7 @@ fn World.expect_ledger(self, ledger: Ledger, is_known: fn(Size) -> Bool) {
       }
       :acknowledgment(_) | :query(_) | :receipt(_) => {}
       :report(report) => if is_known(at) {
-        reports.push(@reports[report.serial - 1])
+        reports.push(@repeats.get(at) else @reports[report.serial - 1])
         report_bytes += bytes.size
       }
     }
@@ -116,7 +153,7 @@ fn World.expect_in_step(self) {
   expect @ship.book.additions.starts_with(@shore.book.additions)
   expect @ship.book.latest() - 1 <= @ship.acknowledged <= @shore.book.latest()
   expect arrives_intact(@ship, @shore, route, supply_report(0))
-  @expect_ledger(@ship.ledger, _ => true)
+  @expect_ledger(@ship.ledger, at => not @repeats.has(at))
   @expect_ledger(@shore.ledger, at => @arrived.has(at))
 }
 
@@ -129,6 +166,9 @@ fn World.take_step(edit self, step: Step) {
     :resend => if @ship.pending() is some(edition) { @post(:proposal(@ship.resend(edition))) }
     :resend_first => if @ship.book.latest() > 0 { @post(:proposal(@ship.resend(1))) }
     :report(topic) => @send_report(topic.report(@reports.size))
+    :repeat(age, edition) => if age < @reports.size and edition <= @ship.book.latest() {
+      @repeat(@reports.size - age, edition)
+    }
     :deliver(age) => if Int(age) < @packets.size { @deliver(@packets.size - 1 - age) }
     :deliver_newest => if not @packets.is_empty() { @deliver(@packets.size - 1) }
   }
@@ -148,7 +188,8 @@ fn World.deliver_everything(edit self) {
   for at in reverse 0..@packets.size { @deliver(at) }
   expect @delivered.size == @reports.size
   expect @shore.book == @ship.book
-  expect @shore.ledger == @ship.ledger
+  @expect_in_step()
+  if not @repeats.any((at, _) => @arrived.has(at)) { expect @shore.ledger == @ship.ledger }
 }
 
 test "whatever the link does, each ledger has what its office knows, until all has arrived" (
@@ -159,18 +200,25 @@ test "whatever the link does, each ledger has what its office knows, until all h
 }
 
 // Generated steps seldom get an edition acknowledged, so this tries every short run.
-fn World.explore(self, depth: Int) {
+fn World.explore(self, depth: Int, sends: List<Step>) {
   @expect_in_step()
   if depth == 0 { return }
   deliveries = List.filled_by(@packets.size, age => Step.deliver(u8(age)))
-  for step in deliveries + [:resend_first, :report(:waste)] {
+  for step in deliveries + sends {
     var next = copy self
     next.take_step(step)
-    next.explore(depth - 1)
+    next.explore(depth - 1, sends)
   }
 }
 
-test "every way to lose, repeat and reorder a few packets" { play([:propose(:waste)]).explore(5) }
+test "every way to lose, repeat and reorder a few packets" {
+  play([:propose(:waste)]).explore(5, [:resend_first, :report(:waste)])
+}
+
+test "every way to repeat a report in a few editions, while one of them is being agreed" {
+  start: List<Step> = [:propose(:waste), :deliver_newest, :deliver_newest, :report(:supplies)]
+  play(start + [:propose(:supplies)]).explore(4, [:repeat(0, 0), :repeat(0, 1), :repeat(0, 2)])
+}
 
 test "a resend that never arrives is only charged by the ship, until another one does" {
   var world = play([:propose(:waste), :deliver_newest, :resend, :deliver(1)])

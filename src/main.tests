@@ -730,6 +730,40 @@ test "a copy that's lost or damaged isn't rewritten, and doesn't hold up the nex
   })
 }
 
+type Editions = List<EditionNumber> where it.size <= 3
+type EditionNumber = Int where 0 <= it <= 2
+
+test "in whichever editions a report is repeated, it's delivered once, whole, and counted once" (
+  noise: List<u8>,
+  editions: Editions,
+  first: u8,
+) with scenarios {
+  with_offices(() => {
+    agree_on_water()
+    text = contents("water4") + noise + contents("pump4")
+    write_file("log", text)
+    _ = output_of("ship encode log")
+    _ = output_of("ship propose pump1 pump2 pump3")
+    _ = output_of("shore receive ship/outbox/proposal-2.pkt")
+    _ = output_of("ship receive shore/outbox/ack-2.pkt")
+
+    var sent: List<Text> = ["ship/outbox/report-1.pkt"]
+    for edition in editions {
+      line = output_of("ship repeat --edition {edition} 1")
+      (_, some(name)) = line.trim().cut_text(": send ") else panic("it names the packet")
+      sent.push("ship/{name}")
+    }
+
+    sent.swap(0, Int(first) % sent.size)
+    lines = output_of("shore receive {sent.join(" ")}").lines().map(line => Text(line))
+    expect lines[1..] == List.filled(editions.size, Text("report 1 has arrived before"))
+    expect contents("shore/inbox/report-1.txt") == text
+    totals =
+      "\n1 report, {text.size.with_commas()} bytes as {contents(sent[0]).size.with_commas()}. "
+    expect output_of("shore status").contains(totals)
+  })
+}
+
 // ## Crashes, and commands that run at the same time
 
 // The ship has a packet of each kind from the shore to take in, and two reports unconfirmed.
@@ -751,6 +785,7 @@ table Action             | arguments: Str {
   receive_report         | "ship receive shore/outbox/report-1.pkt"
   query                  | "ship query"
   repeat                 | "ship repeat 1 2"
+  repeat_in_edition      | "ship repeat --edition 1 1 2"
   receive_query          | "ship receive shore/outbox/query-1.pkt"
   receive_receipt        | "ship receive shore/outbox/receipt-1.pkt"
   status                 | "ship status"
@@ -765,12 +800,25 @@ test "two commands at once act as if one ran after the other" (first: Action, se
   })
 }
 
+// In the test above, such a repeat is refused unless the other command brings the acknowledgment.
+test "a repeat in another edition takes turns with every command" with scenarios {
+  set_time_limit(120s)
+  other = each(Action.all)
+  with_offices(() => {
+    prepare_traffic()
+    _ = output_of(Action.receive_acknowledgment.arguments)
+    check_concurrent(Action.repeat_in_edition.arguments, other.arguments, reads: ["ship status"])
+  })
+}
+
 test "whatever fails, the office is as it was or the command is done" with scenarios {
   set_time_limit(120s)
   action = each(Action.all)
   with_offices(() => {
     prepare_traffic()
-    if action == :propose { _ = output_of(Action.receive_acknowledgment.arguments) }
+    if action is :propose | :repeat_in_edition {
+      _ = output_of(Action.receive_acknowledgment.arguments)
+    }
 
     // A proposal that's saved and never posted is like one that the link lost. See the next test.
     ignored_files: List<Text> = if action == :propose { ["ship/outbox/proposal-2.pkt"] } else { [] }
