@@ -2,6 +2,7 @@
 """Learns from five years of daily reports, and then sends new ones with the built program."""
 import os
 import random
+import shutil
 import subprocess
 from pathlib import Path
 
@@ -49,3 +50,14 @@ sent = run("ship", "status").split(b"\n\n")[0].splitlines()[1:]
 received = run("shore", "status").split(b"\n\n")[1].splitlines()[1:]
 assert sent.pop(1) == b"Unconfirmed: 1-4"
 assert sent == received and len(sent) > len(ITEMS)
+
+# The reports fall back on edition 0 for a shore that has no other, and then go in edition 1 again.
+originals = [Path(f"ship/outbox/report-{serial}.pkt").read_bytes() for serial in range(1, 5)]
+run("shore2", "init", "--name", "bergen", "--peer", "aurora")
+run("ship", "repeat", "--edition", 0, 1, 2, 3, 4)
+run("shore2", "receive", *(f"ship/outbox/report-{serial}-2.pkt" for serial in range(1, 5)))
+shutil.rmtree("ship/outbox")
+run("ship", "repeat", "--edition", 1, 1, 2, 3, 4)
+for serial, (text, _) in enumerate(cases, 1):
+    assert Path(f"shore2/inbox/report-{serial}.txt").read_bytes() == text, serial
+    assert Path(f"ship/outbox/report-{serial}.pkt").read_bytes() == originals[serial - 1], serial
