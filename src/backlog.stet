@@ -40,6 +40,13 @@ pub spec fn Backlog.holds(self, report: Kept) -> Bool {
   }
 }
 
+// Whether it keeps just the same reports as another, whatever their marks.
+pub spec fn Backlog.keeps_same(self, other: Backlog) -> Bool {
+  @kept.size == other.kept.size and every at in 0..@kept.size {
+    @kept[at].label == other.kept[at].label and @kept[at].fingerprint == other.kept[at].fingerprint
+  }
+}
+
 // Whether a receipt answers one of its queries, and says that this report has arrived.
 pub spec fn Backlog.is_confirmed(self, serial: Size, receipt: Receipt) -> Bool {
   asked = @asked.get(receipt.number - 1) else return false
@@ -114,6 +121,7 @@ pub fn Backlog.select(self, serials: [Size]) -> List<Kept> {
 // Records that these reports have been posted again, in packets of this size altogether.
 pub fn Backlog.add_repeats(edit self, serials: Set<Size>, size: Int) {
   claim every report in old @kept { @holds(report) }
+  claim @keeps_same(old self)
 
   @bytes_sent += size
   for edit report in @kept {

@@ -57,6 +57,11 @@ pub spec fn Book.reads(self, report: Report, text: [u8]) -> Bool {
   @has(report.edition) and pieces.spells(report.pieces, @phrases(report.edition.number), text)
 }
 
+// Whether two reports stand for the same text, each in the edition that it names.
+pub spec fn Book.reads_same(self, first: Report, second: Report) -> Bool {
+  any text: List<u8> { @reads(first, text) and @reads(second, text) }
+}
+
 // No phrase is empty, so a size of 0 can mark the end of an edition.
 fn fingerprint(additions: [List<Phrase>]) -> u32 {
   var sum: u32 = 0

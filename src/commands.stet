@@ -81,7 +81,29 @@ pub data Repeats { lines: List<Text> = [], damaged: List<Size> = [] }
 // With no numbers, it repeats the reports that are missing. With no edition, it posts their copies.
 pub fn repeat(dir: Path, serials: [Size], edition: Size?) -> Repeats {
   claim if fails Refusal(_) { folder.save never called and folder.repost never called }
-  claim if edition is none { rewrite never called }
+
+  // A repeat comes from the packet that was kept under its number, going by the fingerprint. It's
+  // that very packet, or else the same report in the edition asked for, which is acknowledged.
+  claim before folder.repost(_, serial, sent) {
+    last folder.load(_) returned was
+      and last folder.read_copy(_, kept) returned some(original)
+      and was.backlog.kept.has(kept)
+      and kept.label.serial == serial
+      and kept.fingerprint == packet.fingerprint(original)
+      and match edition {
+        none => sent == original
+        some(number) =>
+          number <= was.sender.acknowledged and is_rewritten(sent, original, number, was)
+      }
+  }
+
+  // It changes no copy, no edition and no ledger, and the backlog keeps the same reports.
+  claim never uses files except [files.read, folder.lock, folder.repost, folder.save]
+  claim before folder.save(_, now) {
+    last folder.load(_) returned was
+      and identical(now, Office { ..was, backlog: now.backlog })
+      and now.backlog.keeps_same(was.backlog)
+  }
 
   _lock = folder.lock(dir)
   var office = folder.load(dir)
@@ -115,8 +137,24 @@ pub fn repeat(dir: Path, serials: [Size], edition: Size?) -> Repeats {
   repeats
 }
 
+// Whether `sent` has the number and the text of the report in `original`, in this edition.
+spec fn is_rewritten(sent: [u8], original: [u8], edition: Size, office: Office) -> Bool {
+  any again: Report {
+    packet.is_sealed(sent, packet.packet_bytes(:report(again)), office.outgoing())
+      and again.edition.number == edition
+      and every first: Report {
+        if packet.is_sealed(original, packet.packet_bytes(:report(first)), office.outgoing()) {
+          again.serial == first.serial and office.sender.book.reads_same(first, again)
+        }
+      }
+  }
+}
+
 // `original` is a kept packet, which has matched its fingerprint.
 fn rewrite(office: Office, original: [u8], edition: Edition) -> List<u8> {
+  proved require edition.is_of(office.sender.book)
+  claim is_rewritten(result, original, edition.stamp.number, office)
+
   some(:report(report)) =
     packet.decode(original, office.outgoing()) else panic("only this office's reports are kept")
   packet.encode(:report(office.sender.rewrite(report, edition)), office.outgoing())

@@ -29,7 +29,7 @@ claim before folder.save(_, now) {
         and sender.adds_paying_edition(was.sender.book, now.sender.book, reports)))
 }
 
-// No new report is sent in any edition but the acknowledged one. Repeats are covered below.
+// No new report is sent in any edition but the acknowledged one. For repeats, see `repeat`.
 claim before folder.post(_, office, sent) {
   if sent is :report(report) { report.edition.number == office.sender.acknowledged }
 }
@@ -53,13 +53,16 @@ claim before folder.deliver(_, serial, text) {
     and not was.receiver.has_arrived(serial, text)
 }
 
-// Packets go to the peer that's saved, and are only taken from it.
+// Packets go to the peer that's saved, and are only taken from it. The only other packets that
+// are read are the office's own kept copies.
 claim before folder.post(_, office, _) {
   last folder.load(_) returned was and office.name == was.name and office.peer == was.peer
 }
 
-claim before packet.decode(_, route) {
-  last folder.load(_) returned was and route == was.incoming()
+claim before packet.decode(bytes, route) {
+  last folder.load(_) returned was
+    and (route == was.incoming()
+      or (last folder.read_copy(_, _) returned some(kept) and bytes == kept))
 }
 
 // An edition only counts as acknowledged because of a packet that says so.
@@ -114,17 +117,9 @@ claim before folder.post(_, _, sent) {
   }
 }
 
-// A repeat is the packet that was kept under its number, going by its fingerprint, or is rewritten
-// from that.
-claim before folder.repost(_, serial, sent) {
-  last folder.load(_) returned was and any report in was.backlog.kept {
-    report.label.serial == serial
-      and (report.fingerprint == packet.fingerprint(sent)
-        or (last commands.rewrite(_, original, _) returned rewritten
-          and report.fingerprint == packet.fingerprint(original)
-          and sent == rewritten))
-  }
-}
+// What `repeat` claims is true of every repeat, and no other command reads a kept copy.
+claim never uses folder.repost except [commands.repeat]
+claim never uses folder.read_copy except [commands.repeat]
 
 claim never uses files except [
   files.read,
@@ -245,6 +240,10 @@ fn repeat_all(dir: Path, serials: [Size], edition: Size?) -> u8 {
 fn run(dir: Path, command: Command) -> u8 {
   claim before read_input(file) { command is :encode(named) | :decode(named) and file == named }
   claim before read_distinct(files) { command is :propose(named) and files == named }
+  claim before commands.repeat(_, serials, edition) {
+    command is :repeat(named, options) and serials == named and edition == options.edition
+  }
+
   claim before commands.decode(_, bytes) { last read_input(_) returned input and bytes == input }
   claim if succeeds and command is :encode(_) {
     any folder.post(_, _, sent) returned _ { sent is :report(_) }

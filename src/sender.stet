@@ -142,8 +142,15 @@ pub fn Sender.encode(edit self, text: [u8]) -> Report {
 // An edition with its phrases indexed, which takes too long to do for each of many reports.
 pub data Edition { stamp: Stamp, index: Trie }
 
+pub spec fn Edition.is_of(self, book: Book) -> Bool {
+  book.has(@stamp) and @index.phrases == book.phrases(@stamp.number)
+}
+
 // Any edition up to the acknowledged one will do, since each was acknowledged before the next.
 pub fn Sender.acknowledged_edition(self, number: Size) -> Edition {
+  claim succeeds == (number <= @acknowledged)
+  claim if succeeds { result.stamp.number == number and result.is_of(@book) }
+
   if number > @acknowledged { fail Refusal.awaiting_acknowledgment(number) }
   Edition { stamp: @book.stamp(number), index: Trie(@book.phrases(number)) }
 }
@@ -151,6 +158,9 @@ pub fn Sender.acknowledged_edition(self, number: Size) -> Edition {
 // Writes one of its own reports again, with the same number and text. The ledger already has it.
 pub fn Sender.rewrite(self, report: Report, edition: Edition) -> Report {
   require @book.has(report.edition)
+  proved require edition.is_of(@book)
+  claim result.serial == report.serial and result.edition == edition.stamp
+  claim @book.reads_same(report, result)
 
   text = pieces.expand(report.pieces, @book.phrases(report.edition.number))
     else panic("a report only uses its edition's phrases")
