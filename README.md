@@ -52,12 +52,13 @@ the output was lost but the work may be done, so look in the outbox before you e
 | A query or its receipt is lost | Run `phrasebook ship query` again. |
 | A proposal or its acknowledgment is lost | Run `phrasebook ship resend`. Until it's acknowledged, reports use the edition before. |
 | The ship shows a higher cost for edition 1's phrases than the shore does | The last resend was lost, and an earlier attempt was acknowledged. No harm is done. `phrasebook ship resend 1` makes them agree, at the cost of one more attempt. |
-| The shore says that edition 1 is missing | Run `phrasebook ship resend 1`, and then receive the report again, or repeat it. |
+| The shore says that edition 1 is missing | Run `phrasebook ship resend 1`, and then receive the report again, or repeat it. Or fall back at once on an edition that it has, with `phrasebook ship repeat --edition 0 7`. |
 | The offices' editions differ, as after the sender is restored from an old backup | Reports still work in the last edition that they share. To learn more phrases, make new folders at both ends, with a new name for one office (`aurora-2`), so that they refuse the old packets. Keep the old folders for late reports. |
 
 Studying a year of daily reports (1 MB) takes about a second, and 27 MB takes about 25 seconds and
 450 MB of memory. Text that's mostly padding or rows of zeros takes up to 15 seconds a megabyte. To
-encode or receive a report takes up to about a third of a second and 30 MB for each megabyte.
+encode or receive a report, or repeat it in another edition, takes up to about half a second and
+30 MB for each megabyte.
 Packets are checksummed against accidents, but aren't encrypted or signed.
 
 ## Finding lost reports
@@ -86,17 +87,35 @@ Both offices need this version before you query, since an earlier one calls a qu
 opens their folders as they are, but an earlier version can't read a state that it has saved.
 Reports that were encoded before the upgrade aren't kept.
 
+## Repeating in another edition
+
+A later edition may make a lost report much shorter, and an earlier one gets it to an office that has
+lost an edition. `repeat --edition N` picks reports as `repeat` does, and posts each with its own
+number and text as the cheapest mix in edition N, even if that's longer:
+
+    phrasebook ship repeat --edition 1 4
+    # report 4 again in edition 1, 17 bytes: send outbox/report-4-2.pkt
+
+N is 0, or any edition that the other office has acknowledged. New reports stay in their edition, and
+a plain `repeat` still posts the original packet. The receiver needs no upgrade.
+
+**The two ledgers can then differ for good.** The sender's counts the original packet, and adds the
+new one only to "Repeats and queries took". The receiver's counts whichever packet arrives first.
+
 ## After a restore
 
 Back up an office's whole folder, since the kept copies aren't in its state file. A restored sender
 forgets the reports and queries since its backup, and uses their numbers again. The other office
-tells them apart by their text, and receipts for forgotten queries are refused. Two risks remain:
+tells them apart by their text, and receipts for forgotten queries are refused. Three risks remain:
 
 - If a new edition has the same CRC-32 as a forgotten one, and the old acknowledgment arrives,
   reports decode to the wrong text without warning. That's one chance in four billion for ordinary
   text, but certain for phrases of the same size that each end with their own CRC-32.
 - A new report with the same number and text as a forgotten one that arrived is taken for a
   duplicate. It's confirmed, and isn't delivered again.
+- The first version recorded an arrival only by its number and CRC-32. A new report that has both is
+  taken for it, and is confirmed without being delivered. For a different text, that's one chance in
+  four billion, but certain if both texts end with their own CRC-32.
 
 ## What's proved
 
@@ -104,7 +123,7 @@ Of the commands themselves:
 
 - **Only acknowledged editions are used.** A new report is only posted in the edition that's saved
   as acknowledged, and that only advances to an edition whose number and fingerprint a received
-  acknowledgment has matched.
+  acknowledgment has matched. `repeat --edition` only posts in that edition or an earlier one.
 - **Reports arrive byte for byte.** The packet that `encode` writes spells exactly the file that it
   read. At an office that holds the same edition, however many more it has accepted since, `decode`
   prints exactly that text and `receive` writes it out, unless it's recorded as having arrived.
@@ -125,8 +144,12 @@ Of the commands themselves:
   as arrived. That a query lists the right reports, and which files are then removed, are only tested.
 - **A receipt says what's recorded.** It's only posted after the receiver's state is saved. It flags
   just the reports for which that has an arrival with the same number and the same first 32 bits of
-  SHA-256, or the same CRC-32 if the first version recorded it (see NOTES.md).
-- **A repeat is the kept packet,** going by 64 bits of its SHA-256. A refused `repeat` posts nothing.
+  SHA-256, or the same CRC-32 if the first version recorded it (see "After a restore").
+- **A repeat is the kept report.** Without `--edition`, it's the kept packet, going by 64 bits of its
+  SHA-256. With it, it has that packet's number and spells the same text, in the edition asked for.
+  A refused `repeat` posts nothing and saves nothing. Which reports it posts is only tested.
+- **Repeating changes nothing that's kept.** It leaves the copies, the list of unconfirmed reports,
+  the editions, the one that new reports use, and both of the office's ledgers as they were.
 - **Asking is cheap.** A query and its receipt take at most 40 bytes, plus 14 for each report, for an
   office's first 34 billion reports.
 
@@ -140,11 +163,13 @@ and neither of which is restored from a backup:
 
 - Each phrase that the search picks really matches the text, or `encode` stops without posting. The
   proof of byte for byte rests on this.
+- A kept copy that has the right fingerprint reads as a report in one of the office's editions, or
+  `repeat --edition` stops.
 - `propose` measures the phrases that it found, and drops those that fall short until none does.
 
 ## What's only tested
 
-- The mix of phrases and literals is the cheapest (against a slow search).
+- The mix of phrases and literals is the cheapest (against a slow search), in a repeat's edition too.
 - Useful phrases are found. Where padding or wording repeats, an edition gains at least three
   quarters of what the best single phrase in a sample would.
 - A report is only taken for a duplicate if its number and its text have arrived before.
@@ -153,14 +178,17 @@ and neither of which is restored from a backup:
   without it, and all together with no more than the link was spared. These are against the slow
   search too, with the other phrases keeping their numbers.
 - Over a link that repeats and reorders packets, and loses some for good, no report is delivered
-  twice. The sender's ledger has every report and proposal that it sent. The receiver's has the
-  reports that arrived, and each edition's attempts up to the latest that arrived. So the ledgers
-  differ while a report or an edition's last attempt is missing, and are the same once it arrives.
+  or counted twice, in whichever editions it's repeated. The sender's ledger has every new report and
+  proposal that it sent. The receiver's has the first packet of each report that arrived, and each
+  edition's attempts up to the latest that arrived. So the ledgers differ while a report or an
+  edition's last attempt is missing. They're the same once it arrives, unless a repeat in another
+  edition came first.
 - Over a link that loses, repeats and reorders queries and receipts too, and with the sender restored
   at any time, against a model that compares whole texts: a report is only confirmed once that very
   text has been delivered, the right ones are marked as missing, and a repeat is delivered and
   counted once. From each such state, a query, its receipt and a `repeat` deliver every unconfirmed
-  report. The model's reports are in edition 0. A receiver that has lost an edition needs `resend`.
+  report. The model's reports are in edition 0. A receiver that has lost an edition needs `resend`,
+  or a repeat in an earlier one.
 - Confirmed reports' copies are removed, and no others that the backlog lists.
 - Damaged and misaddressed packets, and those from another dictionary, are refused. This relies on
   32-bit checksums and fingerprints. So are malformed ones whose checksum is right.
