@@ -119,11 +119,12 @@ tells them apart by their text, and receipts for forgotten queries are refused. 
 
 ## What's proved
 
-Of the commands themselves:
+These rules are about what a command reads and writes, and in what order. That it writes to the
+right files, and that it's safe from crashes and from other commands, are only tested.
 
 - **Only acknowledged editions are used.** A new report is only posted in the edition that's saved
-  as acknowledged, and that only advances to an edition whose number and fingerprint a received
-  acknowledgment has matched. `repeat --edition` only posts in that edition or an earlier one.
+  as acknowledged. That only advances when an acknowledgment arrives with the edition's number and
+  fingerprint. `repeat --edition` only posts in that edition or an earlier one.
 - **Reports arrive byte for byte.** The packet that `encode` writes spells exactly the file that it
   read. At an office that holds the same edition, however many more it has accepted since, `decode`
   prints exactly that text and `receive` writes it out, unless it's recorded as having arrived.
@@ -132,32 +133,39 @@ Of the commands themselves:
 - **Editions are kept.** No command changes or drops an edition that it has loaded, and the bytes
   that are saved read back as the same office. A proposal or an acknowledgment is only posted after
   an edition with exactly the proposed phrases has been saved.
-- **A new edition has passed the test of paying for itself,** on the reports that `propose` read.
-  Each phrase's estimated saving is more than its bytes in the proposal, and the whole edition's is
-  more than the first proposal and its acknowledgment. The proof stops at the estimates: that they
-  are right is only tested.
+- **A new edition pays for itself, going by its estimates** on the reports that `propose` read. Each
+  phrase's estimated saving is more than its bytes in the proposal, and the whole edition's is more
+  than the first proposal and its acknowledgment. That the estimates are right is only tested.
 - **A refused packet changes nothing.** A packet is only taken if its checksum is right for the two
-  offices' names. One that's refused writes no file, and nor does `decode`.
-- **A report stays in the backlog until a receipt confirms it.** `encode` saves a copy of the packet
-  before it posts it, and only succeeds with the report in the saved backlog. No command takes it
-  out, except on a receipt that has the number and fingerprint of a saved query, and flags the report
-  as arrived. That a query lists the right reports, and which files are then removed, are only tested.
-- **A receipt says what's recorded.** It's only posted after the receiver's state is saved. It flags
-  just the reports for which that has an arrival with the same number and the same first 32 bits of
-  SHA-256, or the same CRC-32 if the first version recorded it (see "After a restore").
+  offices' names. One that's refused saves, posts and delivers nothing, and `decode` writes no file.
+- **A report stays unconfirmed until a receipt confirms it.** `encode` saves a copy of the packet
+  before it posts it, and only succeeds once the report is saved as unconfirmed. Only a receipt for
+  one of the office's own queries can change that, by flagging the report as arrived. That each flag
+  stands for the right report, and that no unconfirmed report loses its copy, are only tested.
+- **A receipt says what the receiver has recorded,** and is only posted once that's saved. It flags
+  just the reports that match a recorded arrival, by number and by 32 bits of the text's SHA-256 (or
+  its CRC-32, see "After a restore"). That an arrival is only recorded once its text is in the inbox
+  is only tested. So it isn't proved that a confirmed report was delivered.
 - **A repeat is the kept report.** Without `--edition`, it's the kept packet, going by 64 bits of its
   SHA-256. With it, it has that packet's number and spells the same text, in the edition asked for.
-  A refused `repeat` posts nothing and saves nothing. Which reports it posts is only tested.
-- **Repeating changes nothing that's kept.** It leaves the copies, the list of unconfirmed reports,
-  the editions, the one that new reports use, and both of the office's ledgers as they were.
-- **Asking is cheap.** A query and its receipt take at most 40 bytes, plus 14 for each report, for an
-  office's first 34 billion reports.
+  A `repeat` that's refused (exit code 1) posts and saves nothing. Which reports it posts, and that
+  each is delivered and counted once, are only tested.
+- **Repeating changes nothing that's kept.** The list of unconfirmed reports, the editions, the one
+  that new reports use and both of the office's ledgers stay as they were. It only writes repeats
+  and the state.
 
-Of a sender and a receiver in memory, whose packets may arrive late, twice or never, but undamaged,
-and neither of which is restored from a backup:
+Of the packets' format:
+
+- **Asking is cheap.** A query and its receipt take at most 40 bytes, plus 14 for each report that's
+  asked about, for an office's first 34 billion reports. That the commands add nothing to those
+  packets is only tested.
+
+Of a sender and a receiver in memory, if neither is restored from a backup, and their packets may
+arrive late, twice or never, but aren't damaged:
 
 - The receiver holds every edition that reports use, and no edition that the sender doesn't.
-- It charges each of its editions for at least one attempt, and never for more than the sender does.
+- The receiver's ledger charges each of its editions for at least one attempt to send it, and never
+  for more attempts than the sender's does.
 
 ## What's checked on every run
 
