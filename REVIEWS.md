@@ -53,3 +53,88 @@ Each of these was seen, and none breaks a written rule.
    then marked as missing, and `repeat` pays to send them again.
 6. **Copies of one report count as separate reports in `propose`.** Three copies of a one-off
    attachment make an edition that costs 839 bytes, and can't be withdrawn.
+
+## 2027-01-07, second review, of 3e4455f
+
+The program is the same as above, so that review's bug and questions stand.
+
+### What was tried
+- What `propose` misses, in first and later editions, against editions that were made by hand.
+- About 20 kinds of dictionary (numbers, codes, padding, source code, binaries, UTF-16, Chinese),
+  each timed on reports that are unlike the ones that it was learned from.
+- A kill and a disk error at every call that opens, writes, syncs, renames or removes a file, in
+  `encode`, `propose`, `query`, `repeat` and each kind of `receive`, and then the same command again.
+  No report or edition was lost.
+- 5,000 altered packets with right checksums and extreme numbers, and every cut and flipped bit of
+  each kind of packet. None caused a panic or a hang. The cut and flipped ones were all refused, and
+  no altered one that was refused changed the state.
+- Offices named `.`, `..`, by a link or inside another, file names that aren't UTF-8, and closed or
+  full standard streams. Nothing was wrong.
+
+### Bugs
+Each example starts with two new offices. Bugs 1 to 3 were also seen in a release build.
+
+**1. `propose` says that no edition would pay, when one would cut routine reports to a quarter.**
+
+    for day in $(seq 365); do
+      { echo "DAILY SUPPLY REPORT $day"
+        printf '%-24sstock is sufficient for the voyage\n' \
+          {Fresh,Frozen,Dried,Tinned,Organic}\ {apricots,beef,cod,dates,figs,lentils,peas,tomatoes}
+      } > day$day.txt
+    done
+    phrasebook ship propose day*.txt
+    phrasebook shore receive ship/outbox/proposal-1.pkt
+    phrasebook ship receive shore/outbox/ack-1.pkt
+    phrasebook ship encode day200.txt
+    phrasebook ship propose day*.txt
+
+- **Right:** the first edition or the second has the 40 lines that never change, in long phrases. A
+  hand-made edition 2, which just cuts them into ten phrases, costs 2,400 bytes with its
+  acknowledgment. The shore accepted it, and decoded day 200 from a packet of 46 bytes. That saves
+  about 47,000 bytes on these reports, and pays for itself in 19 days. README.md says "Where padding
+  or wording repeats, an edition gains at least three quarters of what the best single phrase in a
+  sample would", and the first of those ten would gain about 4,000 bytes by itself.
+- **Seen:** the report goes as 177 bytes, and the second `propose` prints `no new edition would pay
+  for itself on these reports`. The ship goes on paying nearly four times as much.
+- It's worse where an earlier edition knows ordinary words. Learn from the text of the GPL 3, and
+  then from 365 reports of `Day N` and the 1,499 bytes of the BSD licence. After edition 2 nothing
+  more "would pay", and each takes 355 bytes. With a hand-made edition 3 of 1,532 bytes it takes 32,
+  which saves about 118,000.
+
+**2. A report of packed digits takes minutes to encode, and again to receive.**
+
+    import random
+    r = random.Random(2)
+    n = lambda count: ['%03d' % r.randrange(1000) for _ in range(count)]
+    open('past.txt', 'w').write(''.join(' '.join(n(10)) + '\n' for _ in range(100_000)))
+    open('packed.txt', 'w').write(''.join(n(3_000_000)))
+
+Propose from past.txt, which has readings with spaces between them, and have that acknowledged. Then
+encode packed.txt, which has 9 MB of such readings with no separators, and receive it.
+
+- **Right:** about 5 seconds each. README.md says "up to about half a second" for each megabyte, and
+  `repeat --edition 1` writes the same packet in 0.8 seconds.
+- **Seen:** `encode` took 104 seconds and `receive` 123. The text was right. In lines of 1,080 digits,
+  a megabyte takes 5 seconds, and in lines of 75 it's about as README.md says.
+
+**3. An `encode` that fails or is interrupted at its very end is delivered twice when it's run again.**
+
+    echo "Load 400 kg of flour" > order.txt
+    strace -f -o /dev/null -e inject=fsync:error=EIO:when=8 phrasebook ship encode order.txt
+    phrasebook ship encode order.txt
+    phrasebook shore receive ship/outbox/*
+
+- **Right:** one report, or else a warning that the first may have been made. NOTES.md says of an
+  interrupted `encode`, "Running the same command next finishes the work, under the same number", and
+  README.md only says that the work may be done after exit codes 101 and 141.
+- **Seen:** the first run prints only `"ship/state": the system reported an error`, and exits with 2.
+  The second makes report 2, and the shore gets the order twice. A Ctrl-C or a kill at that last sync
+  (`signal=INT` for `error=EIO`) also leads to a report 2. At every earlier call, the rule held.
+
+### For the owner to decide
+1. **One bad file in a tray holds up the rest,** much as in the first review's bug. If
+   outbox/report-2.pkt can't be read, `repeat 1 2 3` stops with an error and prints no report's line.
+   With a folder at inbox/report-2.txt, `receive` stops there, and doesn't name the packets that it
+   skipped. Both exit with 2, and nothing is lost.
+2. **Studying numbers is slower than README.md suggests.** 27 MB of comma-separated readings took 66
+   seconds and 885 MB, where it gives 25 and 450 for daily reports.
