@@ -1,11 +1,7 @@
 # Notes
 
 ## Open questions
-- **May `repeat --edition` use an edition that's proposed, but not yet acknowledged?** The ticket only
-  refuses one that was never proposed, but SPEC.md and rule 1 forbid this too, and the other office
-  may not be able to read it. So it's refused, with `edition 2 isn't acknowledged yet. If it was
-  lost, use resend`. That's only once there's a report to repeat: `report 7 isn't kept here` and
-  `no report is missing` come first.
+None.
 
 ## Rules that must always hold
 1. My report only uses an edition that the other office has acknowledged.
@@ -68,6 +64,8 @@
   names the lowest such. If a kept copy is lost or damaged, it posts the others, and exits with 2.
 - `repeat --edition 9` is refused if edition 9 was never proposed, even when nothing is missing, and
   ahead of any number that isn't kept. Its line names the edition even if that's the original's.
+- `repeat --edition` refuses an edition that's proposed and not yet acknowledged, but only once
+  there's a report to repeat: `report 7 isn't kept here` and `no report is missing` come first.
 - Taking a receipt also removes the copies of reports that a restore made the office forget.
 - "Repeats and queries took" leaves out receipts. None of the three is in any other figure.
 - Counts have thousands commas, and the numbers of reports and queries don't.
