@@ -460,6 +460,39 @@ test "a query asks about every unconfirmed report, and is answered afresh each t
   })
 }
 
+test "a query that's named ahead of its reports is answered after them" with scenarios {
+  with_offices(() => {
+    for _ in 1..=3 { _ = output_of("ship encode note") }
+    _ = output_of("ship query")
+    batch = ["query-1", "report-1", "report-2", "report-3"].map(name => "ship/outbox/{name}.pkt")
+    expect output_of("shore receive {batch.join(" ")}") == """
+      report 1 in edition 0, 13 bytes: read inbox/report-1.txt
+      report 2 in edition 0, 13 bytes: read inbox/report-2.txt
+      report 3 in edition 0, 13 bytes: read inbox/report-3.txt
+      query 1, 3 of 3 arrived: send outbox/receipt-1.pkt
+
+      """
+    _ = output_of("ship receive shore/outbox/receipt-1.pkt")
+    expect output_of("ship repeat") == "no report is missing\n"
+  })
+}
+
+test "a report that isn't in the query's batch is still missing" with scenarios {
+  with_offices(() => {
+    write_file("order", "Load 400 kg of flour\n")
+    for _ in 1..=2 { _ = output_of("ship encode order") }
+    _ = output_of("ship query")
+    expect output_of("shore receive ship/outbox/query-1.pkt ship/outbox/report-2.pkt") == """
+      report 2 in edition 0, 21 bytes: read inbox/report-2.txt
+      query 1, 1 of 2 arrived: send outbox/receipt-1.pkt
+
+      """
+    expect output_of("ship receive shore/outbox/receipt-1.pkt")
+      == "receipt 1: 1 newly confirmed, 1 missing\n"
+    expect output_of("ship repeat") == "report 1 again, 33 bytes: send outbox/report-1.pkt\n"
+  })
+}
+
 test "a report that was refused hasn't arrived" with scenarios {
   with_offices(() => {
     backup = contents("shore/state")
