@@ -117,6 +117,11 @@ claim before folder.post(_, _, sent) {
   }
 }
 
+// Nothing is delivered after a receipt is posted, so a receipt can't miss a report of the same run.
+claim before folder.deliver(_, _, _) {
+  every folder.post(_, _, sent) returned _ { sent is not :receipt(_) }
+}
+
 // What `repeat` claims is true of every repeat, and no other command reads a kept copy.
 claim never uses folder.repost except [commands.repeat]
 claim never uses folder.read_copy except [commands.repeat]

@@ -493,6 +493,56 @@ test "a report that isn't in the query's batch is still missing" with scenarios 
   })
 }
 
+// Query n asks about reports 1 to n.
+type Carried = report(Serial) | query(Serial) | proposal
+type Serial = Int where 1 <= it <= 3
+type Batch = List<Carried> where 1 <= it.size <= 7
+
+fn Carried.file(self) -> Text {
+  match self {
+    :report(serial) => "ship/outbox/report-{serial}.pkt"
+    :query(number) => "ship/outbox/query-{number}.pkt"
+    :proposal => "ship/outbox/proposal-1.pkt"
+  }
+}
+
+test "in any order, a batch's queries are answered last, and its reports aren't called missing" (
+  batch: Batch,
+) with scenarios {
+  with_offices(() => {
+    _ = output_of(propose_water)
+    for _ in 1..=3 {
+      _ = output_of("ship encode note")
+      _ = output_of("ship query")
+    }
+
+    var lines = "", answers = ""
+    for at, carried in batch {
+      match carried {
+        :proposal => lines.add("edition 1 is accepted: send outbox/ack-1.pkt\n")
+        :report(n) if batch[..at].has(carried) => lines.add("report {n} has arrived before\n")
+        :report(n) => lines.add("report {n} in edition 0, 13 bytes: read inbox/report-{n}.txt\n")
+        :query(n) => {
+          count = [1, 2, 3][..n].count(serial => batch.has(:report(Serial(serial))))
+          answers.add("query {n}, {count} of {n} arrived: send outbox/receipt-{n}.pkt\n")
+        }
+      }
+    }
+
+    files = batch.map(carried => carried.file()).join(" ")
+    expect output_of("shore receive {files}") == lines + answers
+
+    for carried in batch {
+      if carried is :query(n) { _ = output_of("ship receive shore/outbox/receipt-{n}.pkt") }
+    }
+
+    repeated = output_of("ship repeat")
+    for carried in batch {
+      if carried is :report(n) { expect not repeated.contains("report {n} ") }
+    }
+  })
+}
+
 test "a report that was refused hasn't arrived" with scenarios {
   with_offices(() => {
     backup = contents("shore/state")
