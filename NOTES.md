@@ -21,6 +21,7 @@ None.
 10. A query and its receipt together take at most 40 bytes, plus 14 for each report asked about.
 11. Existing packets keep their bytes, and existing offices still open.
 12. Repeating a report never changes what's kept, or the edition that new reports use.
+13. A receipt never calls a report missing if the same `receive` delivered it.
 
 ## Other rules
 - A phrase's transmission cost is the bytes of its own entry in a proposal. The packet around the
@@ -55,6 +56,8 @@ None.
 - A report that was refused, or only read by `decode`, hasn't arrived. Nor has one whose number
   arrived with another text. But the receiver's `Missing:` line goes by numbers alone, from 1 up to
   the highest in any report or query that it has taken.
+- One `receive` takes its other packets first and then its queries, each group in the order named,
+  and prints its lines in that order. A damaged packet goes by the kind in its first byte.
 - A query that comes twice is answered afresh, and the new receipt replaces the old in the outbox.
 - Receipts count however late or often they come, and what's confirmed stays so. A receipt doesn't
   mark a report as missing if that was repeated after the query was made.

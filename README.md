@@ -75,6 +75,7 @@ you can clear the outbox, and later ask what arrived and repeat only what didn't
 
 `repeat 4 7` posts those unconfirmed reports, missing or not. A repeated report stays unconfirmed
 until a later receipt. Several queries may be under way, and their receipts may come in any order.
+`receive` answers queries after its other packets, so give it the whole batch at once.
 All of this works from the shore too. `status` has up to three lines under what an office sends:
 
     Unconfirmed: 1, 4-6
@@ -146,6 +147,8 @@ right files, and that it's safe from crashes and from other commands, are only t
   just the reports that match a recorded arrival, by number and by 32 bits of the text's SHA-256 (or
   its CRC-32, see "After a restore"). That an arrival is only recorded once its text is in the inbox
   is only tested. So it isn't proved that a confirmed report was delivered.
+- **A receipt comes after the reports in its batch.** Once a `receive` has posted a receipt, it
+  delivers nothing more. The order within each group of packets is only tested.
 - **A repeat is the kept report.** Without `--edition`, it's the kept packet, going by 64 bits of its
   SHA-256. With it, it has that packet's number and spells the same text, in the edition asked for.
   A `repeat` that's refused (exit code 1) posts and saves nothing. Which reports it posts, and that

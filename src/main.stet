@@ -203,30 +203,44 @@ fn read_distinct(files: [cli.File]) -> List<List<u8>> {
   reports
 }
 
-// One bad packet doesn't hold up the others. Returns the exit code.
+// One bad packet doesn't hold up the others. Queries wait until the end, so that their receipts
+// count the reports that came with them. Returns the exit code.
 fn receive_all(dir: Path, files: [cli.File]) -> u8 {
   claim before commands.receive(_, bytes) {
-    last io.read(path, _) returned contents
-      and bytes == contents
-      and files.any(file => file.path() == path)
+    any io.read(path, _) returned contents {
+      bytes == contents and files.any(file => file.path() == path)
+    }
   }
 
-  var code: u8 = 0
+  var code: u8 = 0, queries = List<(cli.File, List<u8>)>()
   for file in files {
+    invariant every folder.post(_, _, sent) returned _ { sent is not :receipt(_) }
+    invariant every query in queries { packet.is_query(query.1) }
+
     bytes = io.read(file.path()) catch e {
       code = io.report(failed, "phrasebook: {e}")
       continue
     }
 
-    outcome = commands.receive(dir, bytes) catch Refusal(why) {
-      code = max(code, io.report(refused, "phrasebook: {file.text()}: {why}"))
-      continue
+    if packet.is_query(bytes) {
+      queries.push((file, bytes))
+    } else {
+      code = max(code, receive_one(dir, file, bytes))
     }
-
-    Console.print(outcome)
   }
 
+  for (file, bytes) in queries { code = max(code, receive_one(dir, file, bytes)) }
+
   code
+}
+
+fn receive_one(dir: Path, file: cli.File, bytes: [u8]) -> u8 {
+  outcome = commands.receive(dir, bytes) catch Refusal(why) {
+    return io.report(refused, "phrasebook: {file.text()}: {why}")
+  }
+
+  Console.print(outcome)
+  0
 }
 
 // One damaged copy doesn't hold up the others. Returns the exit code.

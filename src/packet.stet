@@ -69,10 +69,15 @@ pub fn decode(bytes: [u8], route: Route) -> Packet? {
     bytes.size >= checksum_size and is_sealed(bytes, bytes[..bytes.size - checksum_size], route)
   }
 
+  claim if result is some(packet) { (packet is :query(_)) == is_query(bytes) }
+
   end = bytes.size - checksum_size
   if (try bytes.be32(end)) != crc.crc32(route.seed, bytes[..end]) { return none }
   read_packet(bytes[..end]) catch _ { return none }
 }
+
+// Goes by the kind alone, so the packet may still turn out to be damaged.
+pub fn is_query(bytes: [u8]) -> Bool { bytes.first() == 'Q' }
 
 pub proof fn reads_back(packet: Packet, route: Route) {
   claim decode(encode(packet, route), route) == packet
