@@ -3,7 +3,7 @@ import codec
 import crc
 import server/scenarios {
   CommandResult, check_all_or_nothing, check_concurrent, read_file, read_file_bytes, remove_file,
-  main_host, run_command, write_file,
+  main_host, run_command, start_command, write_file,
 }
 
 // Runs a command that has to succeed, and returns what it printed.
@@ -914,6 +914,41 @@ test "a report that can't be kept isn't sent" with scenarios {
     write_file("ship/unconfirmed", "a file is in the way")
     expect run_command("ship encode note").exit_code == 2
     expect backlog_of("ship") == [] and read_file_bytes("ship/outbox/report-1.pkt") is none
+  })
+}
+
+fn may_be_made(serial: Int) -> Text {
+  "phrasebook: report {serial} may have been made: check status before encoding it again\n"
+}
+
+test "an encode that fails at its last sync says that the report may have been made"
+    with scenarios {
+  with_offices(() => {
+    write_file("order", "Load 400 kg of flour\n")
+    main_host().edit_disk(disk => disk.syncs_before_failure = 7)
+    failed = run_command("ship encode order")
+    main_host().edit_disk(disk => disk.syncs_before_failure = none)
+    expect backlog_of("ship") == ["Unconfirmed: 1"]
+    expect failed == CommandResult {
+      exit_code: 2,
+      stderr: "phrasebook: \"ship/state\": the system reported an error\n" + may_be_made(1),
+    }
+
+    // The same text on purpose is still a new report.
+    expect output_of("ship encode order").starts_with("report 2 ")
+  })
+}
+
+test "an encode whose output is lost says so too" with scenarios {
+  with_offices(() => {
+    _ = output_of("ship encode note")
+    encoder = start_command("ship encode -")
+    encoder.close_output()
+    encoder.type_text("Load 400 kg of flour\n")
+    encoder.close_input()
+    expect encoder.wait_for_exit(10s) == 141
+    expect backlog_of("ship") == ["Unconfirmed: 1-2"]
+    expect encoder.stderr().ends_with(may_be_made(2))
   })
 }
 
