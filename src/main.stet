@@ -268,6 +268,9 @@ fn run(dir: Path, command: Command) -> u8 {
     any folder.post(_, _, sent) returned _ { sent is :report(_) }
   }
 
+  // An encode that fails with a plain error has recorded nothing, so it's safe to run again.
+  claim if fails io.Error(_) and command is :encode(_) { folder.save never called }
+
   claim if succeeds and command is :decode(_) {
     last commands.decode(_, _) returned text and io.printed() == text
   }

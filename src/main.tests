@@ -414,11 +414,13 @@ test "a repeat doesn't replace another report that has its number" with scenario
   })
 }
 
-// The paths of the ship's kept copies, in order.
-fn copies() -> List<Text> {
+// The files whose paths have this in them, in order.
+fn files_in(place: Str) -> List<Text> {
   paths = main_host().edit_disk(disk => disk.files.keys())
-  paths.filter(path => path.contains("ship/unconfirmed/")).sorted()
+  paths.filter(path => path.contains(place)).sorted()
 }
+
+fn copies() -> List<Text> { files_in("ship/unconfirmed/") }
 
 test "a copy that's lost or damaged isn't sent, and doesn't hold up the next" with scenarios {
   with_offices(() => {
@@ -949,6 +951,31 @@ test "an encode whose output is lost says so too" with scenarios {
     expect encoder.wait_for_exit(10s) == 141
     expect backlog_of("ship") == ["Unconfirmed: 1-2"]
     expect encoder.stderr().ends_with(may_be_made(2))
+  })
+}
+
+// More calls to the disk than any of these commands makes.
+const call_limit = 160
+
+// Runs a command on a disk that fails one call, after this many that work.
+fn run_with_fault(arguments: Str, calls_before: Int) -> CommandResult {
+  main_host().edit_disk(disk => disk.failing_calls = [calls_before])
+  result = run_command(arguments)
+  unused = main_host().edit_disk(disk => replace(edit disk.failing_calls, []))
+  if calls_before == call_limit { expect not unused.is_empty() }
+  result
+}
+
+test "whichever call fails in an encode, doing as it says delivers the report once" with scenarios {
+  calls_before = each(0..=call_limit)
+  with_offices(() => {
+    first = run_with_fault("ship encode note", calls_before)
+    is_made = first.exit_code == 0
+      or (first.stderr.ends_with(may_be_made(1)) and backlog_of("ship") == ["Unconfirmed: 1"])
+    if not is_made { _ = output_of("ship encode note") }
+
+    _ = output_of("shore receive {files_in("ship/outbox/report-").join(" ")}")
+    expect files_in("shore/inbox/").map(path => contents(path)) == [contents("note")]
   })
 }
 
