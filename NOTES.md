@@ -49,7 +49,10 @@ None.
   compared by SHA-256, or by CRC-32 where an earlier version recorded the first.
 - outbox/, inbox/ and unconfirmed/ can't be links that lead out of the office's folder.
 - If `encode` or `receive` is interrupted, the report may be in its tray and not yet in the ledger.
-  Running the same command next finishes the work, under the same number.
+  Running the same command next then finishes the work, under the same number. But once `status`
+  counts the report, another `encode` makes a new one.
+- `encode` adds its `may have been made` line to any error in saving the state (exit code 2) or in
+  printing its result (101, or 141 for a closed pipe), and to no earlier one.
 - If `propose` is interrupted after it has saved the edition, `resend` posts it, and the attempt
   that never left is charged too.
 - Reports that were encoded before `encode` kept them are never unconfirmed.

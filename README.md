@@ -44,7 +44,15 @@ phrases overlap, the `saved` column adds up to less than the reports shrank by.
 The shore can propose and encode too, with a dictionary of its own. `decode PACKET` prints a report
 and records nothing. `encode` and `decode` take `-` for standard input. The exit code is 1 if a
 packet or a request is refused, and 2 for trouble with the command line or a file. With 101 or 141,
-the output was lost but the work may be done, so look in the outbox before you encode again.
+the output was lost but the work may be done.
+
+Each `encode` makes a new report, even of the same text. One that fails is safe to run again, unless
+its error says `report 7 may have been made: check status before encoding it again`. **One that's
+killed, by Ctrl-C or a power cut too, can't say so,** and may have made its report all the same. In
+either case, run `status` before you encode anything else. Its second line starts with the count of
+reports made, which is the latest one's number. If that has reached the new report's number (one more
+than the last that `encode` printed), it was made: send its packet from the outbox, and don't encode
+it again. If not, run the same `encode` again. A packet in the outbox doesn't tell you which.
 
 | If | Then |
 |-|-|
@@ -143,6 +151,8 @@ right files, and that it's safe from crashes and from other commands, are only t
   before it posts it, and only succeeds once the report is saved as unconfirmed. Only a receipt for
   one of the office's own queries can change that, by flagging the report as arrived. That each flag
   stands for the right report, and that no unconfirmed report loses its copy, are only tested.
+- **An `encode` that stops with a plain file error hasn't tried to record its report.** That its
+  other errors warn of it, with the right number, is only tested.
 - **A receipt says what the receiver has recorded,** and is only posted once that's saved. It flags
   just the reports that match a recorded arrival, by number and by 32 bits of the text's SHA-256 (or
   its CRC-32, see "After a restore"). That an arrival is only recorded once its text is in the inbox

@@ -5,6 +5,7 @@
 // twice. An edition goes in the state first, so that the other office never relies on one that's
 // forgotten. Queries and repeats are posted like reports, and receipts like acknowledgments. A
 // report's copy is on disk for as long as the state says that it's kept.
+import io
 import ./display { byte_count }
 import ./folder { Office }
 import ./packet { Proposal, Report, Stamp }
@@ -42,7 +43,13 @@ pub fn resend(dir: Path, edition: Size?) -> Text {
   "edition {number}, attempt {proposal.attempt}: send {name}"
 }
 
-pub fn encode(dir: Path, text: [u8]) -> Text {
+pub data Encoded { serial: Size, line: Text }
+
+// An `encode` met this error when its report may have been recorded. Running it again would then
+// make a second report.
+pub data MayBeMade { serial: Size, cause: io.Error }
+
+pub fn encode(dir: Path, text: [u8]) -> Encoded {
   // The report is in the saved backlog, under its number and its text, and so is its copy.
   claim if succeeds {
     last folder.post(_, _, sent) returned _
@@ -61,9 +68,10 @@ pub fn encode(dir: Path, text: [u8]) -> Text {
   kept = office.backlog.keep(Label.of(report.serial, text), sent)
   folder.keep(dir, kept, sent)
   name = folder.post(dir, office, :report(report))
-  folder.save(dir, office)
+  folder.save(dir, office) catch cause { fail MayBeMade { serial: report.serial, cause } }
   sizes = "{byte_count(text.size)} as {sent.size.with_commas()}"
-  "report {report.serial} in edition {report.edition.number}, {sizes}: send {name}"
+  line = "report {report.serial} in edition {report.edition.number}, {sizes}: send {name}"
+  Encoded { serial: report.serial, line }
 }
 
 pub fn ask(dir: Path) -> Text {

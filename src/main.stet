@@ -1,7 +1,7 @@
 // The command line: it reads the files that are named, runs a command and reports how that went.
 import cli
 import io
-import ./commands
+import ./commands { Encoded, MayBeMade }
 import ./folder
 import ./packet
 import ./refusal { Refusal }
@@ -176,6 +176,10 @@ type Files = List<cli.File> where it.size > 0
 const refused: u8 = 1
 const failed: u8 = 2
 
+// As the runtime exits when Console.print fails.
+const output_lost: u8 = 101
+const pipe_closed: u8 = 141
+
 fn read_input(file: cli.FileOrDash) -> List<u8> {
   claim before io.reader_or_stdin(path) { path == file.path() }
   claim before io.Reader.read_all(reader, _) {
@@ -201,6 +205,24 @@ fn read_distinct(files: [cli.File]) -> List<List<u8>> {
   }
 
   reports
+}
+
+// The report is made even if its line can't be printed. Returns the exit code.
+fn announce(encoded: Encoded) -> u8 {
+  io.write_stdout("{encoded.line}\n") catch cause {
+    code = if cause.reason is :closed { pipe_closed } else { output_lost }
+    return warn(code, MayBeMade { serial: encoded.serial, cause })
+  }
+
+  0
+}
+
+fn warn(code: u8, doubt: MayBeMade) -> u8 {
+  Log.line("phrasebook: {doubt.cause}")
+  io.report(
+    code,
+    "phrasebook: report {doubt.serial} may have been made: check status before encoding it again",
+  )
 }
 
 // One bad packet doesn't hold up the others. Queries wait until the end, so that their receipts
@@ -279,7 +301,7 @@ fn run(dir: Path, command: Command) -> u8 {
     :init(names) => Console.print(commands.init(dir, names.name, names.peer))
     :propose(reports) => Console.print(commands.propose(dir, read_distinct(reports)))
     :resend(edition) => Console.print(commands.resend(dir, edition))
-    :encode(report) => Console.print(commands.encode(dir, read_input(report)))
+    :encode(report) => return announce(commands.encode(dir, read_input(report)))
     :query => Console.print(commands.ask(dir))
     :repeat(reports, options) => return repeat_all(dir, reports, options.edition)
     :receive(packets) => return receive_all(dir, packets)
@@ -296,6 +318,7 @@ fn main() -> u8 {
     match e {
       Refusal(why) => io.report(refused, "phrasebook: {why}")
       io.Error(why) => io.report(failed, "phrasebook: {why}")
+      MayBeMade(doubt) => warn(failed, doubt)
       folder.Problem(why) => io.report(failed, "phrasebook: {options.office.text()}: {why.message}")
     }
   }
