@@ -815,6 +815,49 @@ test "a copy that's lost or damaged isn't rewritten, and doesn't hold up the nex
   })
 }
 
+fn lose_three_reports() {
+  for _ in 1..=3 { _ = output_of("ship encode note") }
+  _ = output_of("ship query")
+  _ = output_of("shore receive ship/outbox/query-1.pkt")
+  _ = output_of("ship receive shore/outbox/receipt-1.pkt")
+  for path in files_in("ship/outbox/") { remove_file(path) }
+}
+
+table Repeating | arguments: Str            | again: Str {
+  as_kept       | "ship repeat"             | "again"
+  rewritten     | "ship repeat --edition 0" | "again in edition 0"
+}
+
+fn Repeating.lines(self, serials: [Int]) -> Text {
+  serials.map(n => "report {n} {@again}, 25 bytes: send outbox/report-{n}.pkt\n").join("")
+}
+
+test "a copy that can't be read is treated like one that's deleted" with scenarios {
+  repeating = each(Repeating.all)
+  with_offices(() => {
+    lose_three_reports()
+    path = copies()[1]
+    match each(0..3) {
+      0 => remove_file(path)
+      1 => main_host().edit_disk(disk => disk.denied = [path])
+      else => {
+        remove_file(path)
+        write_file("{path}/stray", "A folder is in the copy's place.")
+      }
+    }
+
+    expect run_command(repeating.arguments) == CommandResult {
+      exit_code: 2,
+      stdout: repeating.lines([1, 3]),
+      stderr: "phrasebook: the kept copy of report 2 is lost or damaged\n",
+    }
+
+    expect files_in("ship/outbox/") == ["ship/outbox/report-1.pkt", "ship/outbox/report-3.pkt"]
+    expect backlog_of("ship")
+      == ["Unconfirmed: 1-3", "Missing: 2", "Repeats and queries took 83 bytes"]
+  })
+}
+
 type Editions = List<EditionNumber> where it.size <= 3
 type EditionNumber = Int where 0 <= it <= 2
 
