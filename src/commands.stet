@@ -90,6 +90,9 @@ pub data Repeats { lines: List<Text> = [], damaged: List<Size> = [] }
 pub fn repeat(dir: Path, serials: [Size], edition: Size?) -> Repeats {
   claim if fails Refusal(_) { folder.save never called and folder.repost never called }
 
+  // Once it has begun on the reports, only the state can stop it, and no one report's files can.
+  claim if fails { folder.read_copy never called or folder.save failed _ }
+
   // A repeat comes from the packet that was kept under its number, going by the fingerprint. It's
   // that very packet, or else the same report in the edition asked for, which is acknowledged.
   claim before folder.repost(_, serial, sent) {

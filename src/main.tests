@@ -1022,6 +1022,35 @@ test "whichever call fails in an encode, doing as it says delivers the report on
   })
 }
 
+test "whichever call fails for one report, the others are repeated" with scenarios {
+  repeating = each(Repeating.all)
+  calls_before = each(0..=call_limit)
+  with_offices(() => {
+    lose_three_reports()
+    result = run_with_fault(repeating.arguments, calls_before)
+
+    // Without its lock and its state, the office can't repeat any report.
+    if result.stderr.contains(`"ship/"`) or result.stderr.contains(`"ship/state"`) {
+      expect result.exit_code == 2
+      return
+    }
+
+    held = [1, 2, 3].filter(n => result.stderr.contains(" report {n} "))
+    posted = [1, 2, 3].filter(n => not held.has(n))
+    expect held.size <= 1 and result.exit_code == if held.is_empty() { 0 } else { 2 }
+    expect result.stdout == repeating.lines(posted)
+    for n in posted {
+      expect contents("ship/outbox/report-{n}.pkt") == contents(copies()[n - 1])
+    }
+
+    took: Text = "Repeats and queries took {33 + 25 * posted.size} bytes"
+    expect backlog_of("ship")[1..] == held.map(n => "Missing: {n}") + [took]
+    if not held.is_empty() {
+      expect output_of(repeating.arguments) == repeating.lines(held)
+    }
+  })
+}
+
 test "a proposal that couldn't be posted is resent" with scenarios {
   with_offices(() => {
     write_file("ship/outbox", "a file is in the way")
