@@ -1,7 +1,10 @@
 # Notes
 
 ## Open questions
-None.
+- **Should `receive` go on after a disk error in its own office?** A folder in a report's place in
+  inbox/ stops it with exit code 2, and so does one that isn't empty in a confirmed copy's place. It
+  loses nothing, but the packets after that, and the batch's queries, wait for another `receive`. It
+  stops because a report may be in the inbox and not recorded, and a receipt would then break rule 13.
 
 ## Rules that must always hold
 1. My report only uses an edition that the other office has acknowledged.
@@ -22,6 +25,7 @@ None.
 11. Existing packets keep their bytes, and existing offices still open.
 12. Repeating a report never changes what's kept, or the edition that new reports use.
 13. A receipt never calls a report missing if the same `receive` delivered it.
+14. One report that can't be repeated never holds up the others.
 
 ## Other rules
 - A phrase's transmission cost is the bytes of its own entry in a proposal. The packet around the
@@ -67,7 +71,9 @@ None.
 - A receipt is refused unless this office made a query with that number about those very reports.
   So is one for a query that a restore made it forget.
 - `repeat` posts each report once, in rising order. If a number isn't kept, it posts nothing, and
-  names the lowest such. If a kept copy is lost or damaged, it posts the others, and exits with 2.
+  names the lowest such.
+- If a report's kept copy is lost, damaged or unreadable, or its packet can't be put in the outbox,
+  `repeat` names it, leaves it marked and uncounted, repeats the others, and exits with 2.
 - `repeat --edition 9` is refused if edition 9 was never proposed, even when nothing is missing, and
   ahead of any number that isn't kept. Its line names the edition even if that's the original's.
 - `repeat --edition` refuses an edition that's proposed and not yet acknowledged, but only once

@@ -166,6 +166,8 @@ right files, and that it's safe from crashes and from other commands, are only t
 - **Repeating changes nothing that's kept.** The list of unconfirmed reports, the editions, the one
   that new reports use and both of the office's ledgers stay as they were. It only writes repeats
   and the state.
+- **One report's files can't stop a repeat.** Once it has begun on the reports, it only fails if it
+  can't save the state. That the others are then posted, printed and counted is only tested.
 
 Of the packets' format:
 

@@ -83,8 +83,10 @@ pub fn ask(dir: Path) -> Text {
   "query {query.number} asks about {query.labels.size.with_noun("report", "reports")}: send {name}"
 }
 
-// `damaged` has the reports that couldn't be repeated, since their copies are lost or damaged.
-pub data Repeats { lines: List<Text> = [], damaged: List<Size> = [] }
+// Why the report with this number couldn't be repeated.
+pub type Setback = bad_copy(Size) | not_posted(Size, io.Error)
+
+pub data Repeats { lines: List<Text> = [], setbacks: List<Setback> = [] }
 
 // With no numbers, it repeats the reports that are missing. With no edition, it posts their copies.
 pub fn repeat(dir: Path, serials: [Size], edition: Size?) -> Repeats {
@@ -132,12 +134,16 @@ pub fn repeat(dir: Path, serials: [Size], edition: Size?) -> Repeats {
   for report in chosen {
     serial = report.label.serial
     original = folder.read_copy(dir, report) else {
-      repeats.damaged.push(serial)
+      repeats.setbacks.push(:bad_copy(serial))
       continue
     }
 
     sent = if target is some(wanted) { rewrite(office, original, wanted) } else { original }
-    name = folder.repost(dir, serial, sent)
+    name = folder.repost(dir, serial, sent) catch cause {
+      repeats.setbacks.push(:not_posted(serial, cause))
+      continue
+    }
+
     posted.add(serial)
     size += sent.size
     repeats.lines.push("report {serial} {again}, {byte_count(sent.size)}: send {name}")

@@ -116,12 +116,9 @@ pub fn keep(dir: Path, report: Kept, sent: [u8]) {
   _ = replace_file(dir, "unconfirmed", copy_name(report), sent)
 }
 
-// Returns none if the copy is lost or damaged.
+// Returns none if the copy is lost, damaged or unreadable.
 pub fn read_copy(dir: Path, report: Kept) -> List<u8>? {
-  sent = io.read("{dir}/unconfirmed/{copy_name(report)}") catch io.Error { reason: :missing, .. } {
-    return none
-  }
-
+  sent = io.read("{dir}/unconfirmed/{copy_name(report)}") catch _ { return none }
   if packet.fingerprint(sent) == report.fingerprint { sent } else { none }
 }
 

@@ -265,14 +265,18 @@ fn receive_one(dir: Path, file: cli.File, bytes: [u8]) -> u8 {
   0
 }
 
-// One damaged copy doesn't hold up the others. Returns the exit code.
+// One report that can't be repeated doesn't hold up the others. Returns the exit code.
 fn repeat_all(dir: Path, serials: [Size], edition: Size?) -> u8 {
   repeats = commands.repeat(dir, serials, edition)
   for line in repeats.lines { Console.print(line) }
 
   var code: u8 = 0
-  for serial in repeats.damaged {
-    code = io.report(failed, "phrasebook: the kept copy of report {serial} is lost or damaged")
+  for setback in repeats.setbacks {
+    code = match setback {
+      :bad_copy(n) =>
+        io.report(failed, "phrasebook: the kept copy of report {n} is lost or damaged")
+      :not_posted(n, why) => io.report(failed, "phrasebook: report {n} couldn't be posted: {why}")
+    }
   }
 
   code

@@ -858,6 +858,20 @@ test "a copy that can't be read is treated like one that's deleted" with scenari
   })
 }
 
+test "a report that can't be posted doesn't hold up the others" with scenarios {
+  repeating = each(Repeating.all)
+  with_offices(() => {
+    lose_three_reports()
+    write_file("ship/outbox/report-2.pkt/stray", "A folder is in the packet's place.")
+    why = `"ship/outbox/report-2.pkt": it's a folder`
+    expect run_command(repeating.arguments) == CommandResult {
+      exit_code: 2,
+      stdout: repeating.lines([1, 3]),
+      stderr: "phrasebook: report 2 couldn't be posted: {why}\n",
+    }
+  })
+}
+
 type Editions = List<EditionNumber> where it.size <= 3
 type EditionNumber = Int where 0 <= it <= 2
 
@@ -948,9 +962,21 @@ test "whatever fails, the office is as it was or the command is done" with scena
       _ = output_of(Action.receive_acknowledgment.arguments)
     }
 
+    // After a disk error in one report, a repeat goes on with the other. So under such errors, it's
+    // each report that's all or nothing.
+    var arguments = action.arguments
+    if action is :repeat | :repeat_in_edition {
+      if each(true, false) {
+        check_all_or_nothing(arguments, reads: ["ship status"], except: [:error])
+        return
+      }
+
+      arguments = arguments.trim_suffix(" 2")
+    }
+
     // A proposal that's saved and never posted is like one that the link lost. See the next test.
     ignored_files: List<Text> = if action == :propose { ["ship/outbox/proposal-2.pkt"] } else { [] }
-    check_all_or_nothing(action.arguments, reads: ["ship status"], ignored_files: ignored_files)
+    check_all_or_nothing(arguments, reads: ["ship status"], ignored_files: ignored_files)
   })
 }
 
