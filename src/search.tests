@@ -61,3 +61,16 @@ test "it's exact for the longest phrases, in a text that repeats itself" {
   phrases = [255, 254, 100].map(size => Phrase(List.filled(size, u8('x'))))
   expect_exact_sizes(phrases, List.filled(each(255, 509, 610, 765), u8('x')))
 }
+
+type Width = Int where 2 <= it <= 4
+
+// With nearly every code a phrase, the text can be cut at any offset for about the same cost. So
+// leaving one out changes the search from there to the start.
+test "it's exact for codes that are packed together" (seed: u64, width: Width, unused: Unused) {
+  var rng = random.new(seed), phrases = dictionary_of(unused, [])
+  for code in 0..(1 << width) {
+    if rng.below(12) > 0 { phrases.push(copy code.to_radix(2, width).bytes) }
+  }
+
+  expect_exact_sizes(phrases, List.filled_by(rng.below(300), _ => '0' + u8(rng.below(2))), unused)
+}

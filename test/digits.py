@@ -9,6 +9,7 @@ import os
 import random
 import resource
 import shutil
+import string
 import subprocess
 from pathlib import Path
 
@@ -64,3 +65,17 @@ assert hashlib.sha256(Path("large/ship/outbox/report-1.pkt").read_bytes()).hexdi
 assert hashlib.sha256(status).hexdigest() == STATUS
 assert run("large/shore", "status").endswith(status.split(b"Unconfirmed: 1\n")[1].split(b"\n\n")[0] + b"\n")
 assert times <= MAX_SLOWDOWN, times
+
+# Each shape's symbols, the size of a reading, and how many readings it takes to learn them all.
+SHAPES = [(string.digits, 2, 20_000), (string.digits, 4, 400_000), (string.octdigits, 4, 300_000),
+          (string.digits + "abcdef", 3, 300_000), ("012345", 4, 100_000), ("ACGT", 5, 100_000),
+          ("01", 10, 100_000)]
+too_slow = {}
+for symbols, width, count in SHAPES:
+    readings = ["".join(rng.choices(symbols, k=width)) for _ in range(count + 600_000 // width)]
+    name = f"{width}-of-{len(symbols)}"
+    times = slowdown(name, readings[:count], readings[count:])
+    if times > MAX_SLOWDOWN:
+        too_slow[name] = round(times)
+
+assert not too_slow, too_slow
