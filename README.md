@@ -66,7 +66,8 @@ it again. If not, run the same `encode` again. A packet in the outbox doesn't te
 Studying a year of daily reports (1 MB) takes about a second, and 27 MB takes about 25 seconds and
 450 MB of memory. Text that's mostly padding or rows of zeros takes up to 15 seconds a megabyte. To
 encode or receive a report, or repeat it in another edition, takes up to about half a second and
-30 MB for each megabyte.
+30 MB for each megabyte. Long codes in a handful of symbols, such as binary digits or DNA, can take
+up to 3 seconds a megabyte if they're packed with no separators and nearly every code is a phrase.
 Packets are checksummed against accidents, but aren't encrypted or signed.
 
 ## Finding lost reports

@@ -38,7 +38,7 @@ pub fn Ledger.add_proposal(edit self, proposal: Proposal) {
 }
 
 // `search` is of the report's text, in its edition.
-pub fn Ledger.add_report(edit self, report: Report, take search: Search) {
+pub fn Ledger.add_report(edit self, report: Report, search: Search) {
   @report_count += 1
   @text_bytes += search.text.size
   @report_bytes += Packet.report(report).size()

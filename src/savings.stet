@@ -25,7 +25,7 @@ pub spec fn Tally.saved_by(self, number: Int) -> Int {
 // `report` is how the searched text was sent. A phrase is credited with what its uses saved over
 // literal text, but never with more than the report would have grown without it. That's less where
 // other phrases could have covered some of the same text.
-pub fn Tally.add(edit self, report: [Piece], take search: Search) {
+pub fn Tally.add(edit self, report: [Piece], search: Search) {
   used = savings_over_literals(report, search.trie.phrases)
   if used.is_empty() { return }
 

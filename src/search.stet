@@ -1,23 +1,17 @@
 // Finds the fewest bytes that a text can take, with all the phrases or without any one of them.
 //
 // It works back from the end, since the best step at a position only depends on what follows.
+import ./front { Front }
 import ./pieces
 import ./trie { Trie }
 
 pub type Step = literal(end: Size) | phrase(Size)
 
-// `cost` is the fewest bytes for the text from here on.
-//
-// A literal that reaches here might best end here, at `farther`, or at that place's `farther`, and
-// so on. A nearer end never needs a longer header, so a farther one is only kept while it's cheaper
-// otherwise. That leaves just a few. The last of them leads past the end of the text.
-data Place { cost: Int, farther: Size }
-
 pub type Search {
   pub readonly trie: read Trie,
   pub readonly text: [u8],
   matches: List<u32?>,  // the longest phrase that starts at each position
-  places: List<Place>,  // for each position, and for the end
+  steps: List<Step>,
 }
 
 pub fn Search.new(trie: Trie, text: [u8]) -> Search {
@@ -27,48 +21,46 @@ pub fn Search.new(trie: Trie, text: [u8]) -> Search {
     trie,
     text,
     matches: trie.longest_matches(text),
-    places: List.filled(text.size + 1, Place { cost: 0, farther: text.size + 1 }),
+    steps: List.filled(text.size, Step.literal(text.size)),
   }
 
-  for at in reverse 0..text.size { search.places[at] = search.place(at, none) }
+  var front = Front.at_end(text.size)
+  for at in reverse 0..text.size {
+    (step, cost) = search.cheapest(front, at, none)
+    search.steps[at] = step
+    front.move_to(at, cost)
+  }
+
   search
 }
 
 // The first step of the cheapest way to write the text from `at` on.
-pub fn Search.step(self, at: Size) -> Step { @cheapest(at, none).0 }
+pub fn Search.step(self, at: Size) -> Step { @steps[at] }
 
 // Returns the step, and the cost of the text with it. In a tie, a literal beats a phrase, and a
 // long literal or a short phrase beats another. But a caller that knows that nothing costs less
 // than `floor` gets the first phrase that reaches it.
-inline fn Search.cheapest(self, at: Size, without: Size?, floor: Int = 0) -> (Step, Int) {
+inline fn Search.cheapest(
+  self,
+  front: Front,
+  at: Size,
+  without: Size?,
+  floor: Int = 0,
+) -> (Step, Int) {
   var step = Step.literal(at + 1), best = Int.max_value(), found = @matches[at]
   while found is some(number) {
-    cost = pieces.code_size(number) + @places[at + @trie.phrases[number].size].cost
+    cost = pieces.code_size(number) + front.cost(at + @trie.phrases[number].size)
     if cost <= best and Size(number) != without { (step, best) = (:phrase(number), cost) }
     if best == floor { return (step, best) }
     found = @trie.next_match(number)
   }
 
-  var end = at + 1
-  while end < @places.size {
-    cost = pieces.header_size(end - at) + (end - at) + @places[end].cost
-    if cost <= best { (step, best) = (:literal(end), cost) }
-    end = @places[end].farther
+  for end in reverse front.ends {
+    cost = pieces.header_size(end.at - at) + (end.at - at) + end.cost
+    if cost <= best { (step, best) = (:literal(end.at), cost) }
   }
 
   (step, best)
-}
-
-// Leaving a phrase out never lowers a cost, so the one that's there already is a floor. In padding,
-// where hundreds of phrases match, the first of them usually reaches it.
-fn Search.place(self, at: Size, without: Size?) -> Place {
-  cost = @cheapest(at, without, floor: @places[at].cost).1
-  var farther = at + 1
-  while farther < @places.size and (farther - at) + @places[farther].cost >= cost {
-    farther = @places[farther].farther
-  }
-
-  Place { cost, farther }
 }
 
 // ## Leaving a phrase out
@@ -79,35 +71,47 @@ pub type Sizes { least: Int, growth: Map<Size, Int> }
 // The other phrases keep their numbers.
 pub fn Sizes.without(self, number: Size) -> Int { @least + (@growth.get(number) else 0) }
 
-// Searching the whole text again for each phrase would take thousands of times as long. But leaving
-// one out only changes the search from where it's the cheapest step, and usually not for long.
-pub fn Search.sizes(take self) -> Sizes {
-  var growth = Map<Size, Int>(), was = List<Place>()
+// Searching the whole text again for each phrase would take thousands of times as long. So those
+// searches go through it together, and share a lane while their costs only differ by an offset.
+//
+// The first lane is the search with every phrase, and in most text the others soon rejoin it. In
+// packed digits, which can be cut at any offset, they seldom do. But they join each other.
+pub fn Search.sizes(self) -> Sizes {
   overhangs = @overhangs()
-  for number, positions in @positions_by_phrase() {
-    var searched = @text.size, total = 0
-    for position in positions {
-      if position >= searched { continue }
-      total += @detour(number, position, overhangs, edit was)
-      searched = position + 1 - was.size
-    }
+  var sweep = Sweep(self), merged_at = @text.size
+  for at in reverse 0..@text.size {
+    sweep.move_to(at, self)
 
-    growth[number] = total
+    // Comparing lanes is slower than moving them, the more so where phrases are long.
+    if sweep.lanes.size > 1 and merged_at - at >= 8 + Int(overhangs[at]) / 4 {
+      sweep.merge(at, overhangs[at])
+      merged_at = at
+    }
   }
 
-  Sizes { least: @places[0].cost, growth }
+  least = sweep.lanes[0].front.cost(0)
+  var growth = Map<Size, Int>()
+  for lane in sweep.lanes {
+    for number, offset in lane.offsets { growth[number] = lane.front.cost(0) + offset - least }
+  }
+
+  Sizes { least, growth }
 }
 
-// Where each phrase is the cheapest step, last first.
-fn Search.positions_by_phrase(self) -> Map<Size, List<Size>> {
-  var positions = Map<Size, List<Size>>()
-  for at in reverse 0..@text.size {
-    if @matches[at] is not none and @step(at) is :phrase(number) {
-      positions.get_or_insert(number, []).push(at)
+// The phrases in the cheapest way to write the text. No other would be missed.
+fn Search.used_phrases(self) -> Set<Size> {
+  var used = Set<Size>(), at = 0
+  while at < @text.size {
+    match @steps[at] {
+      :literal(end) => at = end
+      :phrase(number) => {
+        used.add(number)
+        at += @trie.phrases[number].size
+      }
     }
   }
 
-  positions
+  used
 }
 
 // For each position, how far past it a phrase that starts before it can end.
@@ -121,40 +125,78 @@ fn Search.overhangs(self) -> List<u8> {
   overhangs
 }
 
-// Searches back from `start` without a phrase, until every place that an earlier step could lead to
-// has grown by the same amount, which it returns. From there on, the search would only repeat the
-// first one. It puts the places back, and leaves those that it went over in `was`, last first.
-fn Search.detour(
-  edit self,
-  without: Size,
-  start: Size,
-  overhangs: [u8],
-  edit was: List<Place>,
-) -> Int {
-  was.clear()
-  var growth = 0, even_to = @text.size  // All the places from `at` to there have that growth.
-  for at in reverse 0..=start {
-    place = @place(at, without)
-    if place.cost - @places[at].cost != growth {
-      (growth, even_to) = (place.cost - @places[at].cost, at)
-    }
+// For each phrase in `offsets`, the search without it has the costs in `front`, plus that offset.
+type Lane { id: Size, front: Front, offsets: Map<Size, Int> }
 
-    was.push(replace(edit @places[at], place))
-    if at + overhangs[at] <= even_to and @ends_have_grown(at, growth, start, was) { break }
-  }
-
-  for back, place in was { @places[start - back] = place }
-  growth
+type Sweep {
+  lanes: List<Lane> = [],
+  last_id: Size = 0,
+  lane_ids: List<Size>,  // by phrase number, or 0 for one in no lane. It's quicker than `offsets`.
 }
 
-// Whether a literal that reaches `at` has the same ends to choose from, each with this growth.
-fn Search.ends_have_grown(self, at: Size, growth: Int, start: Size, was: [Place]) -> Bool {
-  var end = at
-  while end <= start {
-    before = was[start - end]
-    if @places[end] != Place { ..before, cost: before.cost + growth } { return false }
-    end = before.farther
+fn Sweep.new(search: Search) -> Sweep {
+  var sweep = Sweep { lane_ids: List.filled(search.trie.phrases.size, Size(0)) }
+  sweep.add_lane(Front.at_end(search.text.size))
+  for number in search.used_phrases() { sweep.join(0, number, 0) }
+  sweep
+}
+
+fn Sweep.add_lane(edit self, take front: Front) {
+  @last_id += 1
+  @lanes.push(Lane { id: @last_id, front, offsets: Map() })
+}
+
+fn Sweep.join(edit self, index: Size, number: Size, offset: Int) {
+  @lanes[index].offsets[number] = offset
+  @lane_ids[number] = @lanes[index].id
+}
+
+// A search whose phrase its lane needs here gets a lane of its own.
+//
+// Leaving a phrase out never lowers a cost, so the first lane's is a floor for the rest. In
+// padding, where hundreds of phrases match, the first of them usually reaches it.
+fn Sweep.move_to(edit self, at: Size, search: Search) {
+  var floor = 0
+  for index in 0..@lanes.size {
+    edit lane = @lanes[index]
+    is_alone = index > 0 and lane.offsets.size == 1
+    without: Size? = if is_alone { lane.offsets.key_at(0) } else { none }
+    (step, cost) = search.cheapest(lane.front, at, without, floor)
+    if index == 0 { floor = cost }
+
+    if step is :phrase(number) and @lane_ids[number] == lane.id {
+      raised = search.cheapest(lane.front, at, number, floor: cost).1
+      if raised > cost { @branch(index, number, at, raised) }
+    }
+
+    @lanes[index].front.move_to(at, cost)
+  }
+}
+
+fn Sweep.branch(edit self, index: Size, number: Size, at: Size, cost: Int) {
+  offset = @lanes[index].offsets.swap_remove(number) else panic("a phrase is in its lane")
+  var front = copy @lanes[index].front
+  front.move_to(at, cost)
+  @add_lane(front)
+  @join(@lanes.size - 1, number, offset)
+}
+
+// Empties each lane into the first that's like it.
+fn Sweep.merge(edit self, at: Size, overhang: u8) {
+  var by_digest = Map<Int, Size>(), kept = 0
+  by_digest.reserve(@lanes.size)
+  for index in 0..@lanes.size {
+    first = by_digest.get_or_insert(@lanes[index].front.digest(at, overhang), kept)
+    if first < kept and @lanes[first].front.is_like(@lanes[index].front, at, overhang) {
+      shift = @lanes[index].front.cost(at) - @lanes[first].front.cost(at)
+      for number, offset in replace(edit @lanes[index].offsets, Map()) {
+        @join(first, number, offset + shift)
+      }
+    } else {
+      @lanes.swap(kept, index)
+      kept += 1
+    }
   }
 
-  growth == 0 or end == @places.size
+  @lanes.truncate(kept)
 }
