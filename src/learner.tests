@@ -130,7 +130,46 @@ test "what's learned gains at least three quarters of what any one phrase would"
   }
 
   texts = reports.map(report => copy report.bytes)
-  added = study([], texts).added
-  gain = saving([], added, texts) - added.sum(phrase => packet.entry_size(phrase))
-  expect gain * 4 >= best_single_gain(reports) * 3
+  expect gain_of([], study([], texts).added, texts) * 4 >= best_single_gain(reports) * 3
+}
+
+// Each of these is built of parts that repeat more often than the whole does.
+type Layout = rows | prose | padded_prose
+
+fn Layout.wording(self, size: Int, edit rng: random.Rng) -> Text {
+  var text = ""
+  while text.size < size {
+    word = "word{rng.below(30)}"
+    text.add(match self {
+      :rows => "kind{rng.below(5)} {word}".pad_end(24) + "is in stock\n"
+      :prose => word + [" ", " the ", ", ", ".\n"][rng.below(4)]
+      :padded_prose => word + " ".repeat(1 + rng.below(40))
+    })
+  }
+
+  text
+}
+
+fn gain_of(known: [Phrase], added: [Phrase], reports: [List<u8>]) -> Int {
+  saving(known, added, reports) - added.sum(phrase => packet.entry_size(phrase))
+}
+
+test "wording that never changes is learned whole, whichever of its parts are known" (
+  layout: Layout,
+  has_history: Bool,
+  seed: u64,
+) {
+  set_time_limit(120s)
+  var rng = random.new(seed), known = List<Phrase>()
+  if has_history {
+    known = study([], [layout.wording(3000, edit rng).into_bytes()]).added
+  }
+
+  wording = layout.wording(100 + rng.below(900), edit rng)
+  reports = List.filled_by(60, day => "Day {day}\n{wording}".into_bytes())
+  for _ in 0..2 { known += study(known, reports).added }
+
+  // An edition that's made by hand, by cutting the wording into the longest phrases, is too late.
+  by_hand = wording.bytes.chunks(255).map(chunk => Phrase(copy chunk))
+  expect gain_of(known, by_hand, reports) <= 0
 }
