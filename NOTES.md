@@ -36,6 +36,8 @@
 - `propose` studies just the files that it's given, and a file that's named twice counts once.
   Finding nothing worth proposing isn't a failure.
 - A phrase has at most 255 bytes. Longer boilerplate becomes several phrases.
+- Text that known phrases cover is sent again, in longer phrases, once that pays. Phrases that are new
+  in the same edition aren't joined, so wording that never changes may take two editions to learn.
 - Phrases are made of whole words, and a run of one ASCII character is one word. So padding is only
   learned once some width of it occurs twice, which a handful of rows may not give.
 - A use of a phrase saves its text, less its number and the header of any literal that follows. But

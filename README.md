@@ -38,6 +38,9 @@ The last command prints what each phrase has saved and cost, in bytes:
     From bergen to aurora: the latest edition here is 0
     0 reports, 0 bytes as 0. Proposals took 0, so the link is 0 bytes ahead
 
+Once an edition is acknowledged, it's worth proposing from the same reports again. A later edition can
+join earlier phrases into longer ones, so wording that never changes may take two to learn in full.
+
 A phrase only gets credit for bytes that the other phrases couldn't have saved in its place. So where
 phrases overlap, the `saved` column adds up to less than the reports shrank by.
 
@@ -194,8 +197,9 @@ arrive late, twice or never, but aren't damaged:
 ## What's only tested
 
 - The mix of phrases and literals is the cheapest (against a slow search), in a repeat's edition too.
-- Useful phrases are found. Where padding or wording repeats, an edition gains at least three
-  quarters of what the best single phrase in a sample would.
+- Useful phrases are found. Where padding or wording repeats, a first edition gains at least three
+  quarters of what the best single phrase in a sample would. Where wording never changes, two
+  editions leave nothing to gain by cutting it into the longest phrases, whatever was known before.
 - A report is only taken for a duplicate if its number and its text have arrived before.
 - Each proposed phrase spares the past reports more bytes than it costs, in a first edition and in
   later ones that overlap it. No phrase is credited with more than the reports would have grown

@@ -57,14 +57,15 @@ pub fn study(known: [Phrase], reports: [List<u8>]) -> Findings {
   }
 }
 
-// Only literal text is searched, so a phrase is never sent again inside a longer one.
+// Text that known phrases cover is searched too, since a longer phrase may write it for less.
 fn find_candidates(known: [Phrase], reports: [List<u8>]) -> List<Phrase> {
-  var candidates = List<Phrase>(), seen = Set.of(known), uncovered = literals(known, reports)
+  index = Trie(known)
+  var candidates = List<Phrase>(), seen = Set.of(known), uncovered: List<List<u8>> = copy reports
   for _ in 0..max_searches {
-    picked = repeats.pick_phrases(uncovered, known.size + candidates.size)
+    picked = repeats.pick_phrases(uncovered, index, known.size + candidates.size)
     fresh = picked.filter(phrase => not seen.has(phrase))
     if fresh.is_empty() { break }
-    uncovered = literals(fresh, uncovered)
+    uncovered = scraps(known, fresh, uncovered)
     seen.extend(fresh)
     candidates.append(fresh)
   }
@@ -72,12 +73,15 @@ fn find_candidates(known: [Phrase], reports: [List<u8>]) -> List<Phrase> {
   candidates
 }
 
-fn literals(phrases: [Phrase], reports: [List<u8>]) -> List<List<u8>> {
-  index = Trie(phrases)
+// The stretches of these texts that are left between the uses of the fresh phrases.
+fn scraps(known: [Phrase], fresh: [Phrase], texts: [List<u8>]) -> List<List<u8>> {
+  index = Trie(known + fresh)
   var found = List<List<u8>>()
-  for report in reports {
-    for piece in splitter.split(Search(index, report)) {
-      if piece is :literal(text) { found.push(text) }
+  for text in texts {
+    split = splitter.split(Search(index, text))
+    for stretch in split.split_where(piece => piece is :phrase(number) and number >= known.size) {
+      if stretch.is_empty() { continue }
+      found.push(pieces.expand(stretch, known) else panic("no fresh phrase is left in it"))
     }
   }
 

@@ -62,6 +62,11 @@ pub fn code_size(phrase_number: Size) -> Int { varint_size(2 * phrase_number) }
 
 pub fn header_size(literal_size: Size) -> Int { varint_size(2 * literal_size + 1) }
 
+// The size of the header that follows the piece at `at`, or 0 if no literal does.
+pub fn header_after(pieces: [Piece], at: Size) -> Int {
+  if pieces.get(at + 1) is some(:literal(text)) { header_size(text.size) } else { 0 }
+}
+
 pub fn Piece.size(self) -> Int {
   match self {
     :literal(text) => header_size(text.size) + text.size

@@ -3,15 +3,26 @@
 // Sorting the word positions by the words that follow puts each repeat's occurrences side by side.
 // The repeats are then taken greedily, best first, and each covers its text, so that no byte is
 // counted for two of them. The gains here are rough, and the learner measures the real ones.
+//
+// A known phrase counts as one word, which costs just its number. So a run of known phrases is a
+// repeat like any other, and gains what it would save over them.
 import ./packet
 import ./pieces { Phrase, max_phrase_size }
+import ./search { Search }
+import ./splitter
+import ./trie { Trie }
+
+// This bounds the work of sorting. In literal text it's one phrase, and among known ones, several.
+const max_repeat_cost = max_phrase_size
 
 // The texts, joined and cut into words. An empty word follows each text, and no repeat crosses it.
 type Words {
   bytes: List<u8> = [],
   starts: List<Size> = [0],  // where each word starts, and then where the last one ends
   ids: List<Size> = [],      // equal for equal words
-  reaches: List<Size> = [],  // for each word, the word after the longest phrase that starts there
+  costs: List<u8> = [],      // the bytes that each word takes with the known phrases
+  reaches: List<Size> = [],  // for each word, the word after the longest repeat that starts there
+  is_literal: List<Bool> = [],
 }
 
 fn is_in_word(byte: u8) -> Bool { byte.is_letter() or byte.is_digit() }
@@ -34,14 +45,45 @@ fn first_word(text: [u8]) -> [u8] {
   text[..size]
 }
 
-fn Words.of(texts: [List<u8>]) -> Words {
+// Cuts a text between words, into as few phrases as it can.
+fn cut_into_phrases(text: [u8]) -> List<Phrase> {
+  var phrases = List<Phrase>(), rest = text
+  while rest.size > max_phrase_size {
+    var size = 0
+    loop {
+      longer = size + first_word(rest[size..]).size
+      if longer > max_phrase_size { break }
+      size = longer
+    }
+
+    phrases.push(copy rest[..size])
+    rest = rest[size..]
+  }
+
+  phrases.push(copy rest)
+  phrases
+}
+
+fn Words.of(texts: [List<u8>], known: Trie) -> Words {
   var words = Words {}, ids = Map<List<u8>, Size>()
   for text in texts {
-    var at = 0
-    while at < text.size {
-      word = first_word(text[at..])
-      words.push(word, ids.get_or_insert(word, ids.size + 1))
-      at += word.size
+    split = splitter.split(Search(known, text))
+    for index, piece in split {
+      match piece {
+        :phrase(number) => {
+          word = known.phrases[number]
+          cost = piece.size() + pieces.header_after(split, index)
+          words.push(word, ids.get_or_insert(word, ids.size + 1), cost, is_literal: false)
+        }
+        :literal(literal) => {
+          var at = 0
+          while at < literal.size {
+            word = first_word(literal[at..])
+            words.push(word, ids.get_or_insert(word, ids.size + 1), word.size, is_literal: true)
+            at += word.size
+          }
+        }
+      }
     }
 
     words.end_text()
@@ -50,19 +92,26 @@ fn Words.of(texts: [List<u8>]) -> Words {
   words
 }
 
-fn Words.push(edit self, word: [u8], id: Size) {
+fn Words.push(edit self, word: [u8], id: Size, cost: Int, is_literal: Bool) {
   @bytes.extend(word)
   @starts.push(@bytes.size)
   @ids.push(id)
+  @costs.push(u8(cost))
+  @is_literal.push(is_literal)
 }
 
 fn Words.end_text(edit self) {
   end = @ids.size
-  @push([], 0)
-  var reach = @reaches.size
+  @push([], 0, 0, is_literal: false)
+  var reach = @reaches.size, cost = 0
   for first in @reaches.size..=end {
-    while reach < end and @starts[reach + 1] - @starts[first] <= max_phrase_size { reach += 1 }
+    while reach < end and cost + @costs[reach] <= max_repeat_cost {
+      cost += @costs[reach]
+      reach += 1
+    }
+
     @reaches.push(reach)
+    cost -= @costs[first]
   }
 }
 
@@ -76,8 +125,30 @@ fn Words.shared_count(self, a: Size, b: Size) -> Size {
   count
 }
 
-fn Words.phrase(self, first: Size, word_count: Size) -> Phrase {
-  copy @bytes[@starts[first]..@starts[first + word_count]]
+fn Words.text(self, first: Size, word_count: Size) -> [u8] {
+  @bytes[@starts[first]..@starts[first + word_count]]
+}
+
+fn Words.cost(self, first: Size, word_count: Size) -> Int {
+  @costs[first..first + word_count].sum(cost => Int(cost))
+}
+
+// What a text would gain as phrases, if it's used this many times and takes `cost` bytes now.
+fn rough_gain(size: Size, cost: Int, uses: Int, code_size: Int) -> Int {
+  uses * (cost - size.ceil_div(max_phrase_size) * code_size) - (pieces.varint_size(size) + size)
+}
+
+// How many of these words gain the most. That's all of them, unless they end in known phrases that
+// would take more to send again than they'd save.
+fn Words.best_count(self, first: Size, word_count: Size, uses: Int, code_size: Int) -> Size {
+  var best = (Int.min_value(), word_count), cost = 0
+  for count in 1..=word_count {
+    cost += @costs[first + count - 1]
+    gain = rough_gain(@text(first, count).size, cost, uses, code_size)
+    if gain >= best.0 { best = (gain, count) }
+  }
+
+  best.1
 }
 
 // A run of `word_count` words, which starts at each of the positions `order[from..to]`.
@@ -87,9 +158,10 @@ fn is_better(a: Repeat, b: Repeat) -> Bool {
   (a.gain, a.word_count, a.from) > (b.gain, b.word_count, b.from)
 }
 
-// Returns each repeat that would lose an occurrence if it were a word longer. Its gain supposes
-// that all its occurrences can be used, with one-byte numbers, so the real gain is no higher.
-fn find_repeats(words: Words, order: [Size]) -> List<Repeat> {
+// Returns each repeat that would lose an occurrence if it were a word longer, cut to its best
+// length. Its gain is hopeful, and supposes that all its occurrences can be used, with one-byte
+// numbers.
+fn find_repeats(words: Words, order: [Size], code_size: Int) -> List<Repeat> {
   var repeats = List<Repeat>(), open = List<(Size, Size)>()
   for to in 1..=order.size {
     shared = if to < order.size { words.shared_count(order[to - 1], order[to]) } else { 0 }
@@ -97,9 +169,10 @@ fn find_repeats(words: Words, order: [Size]) -> List<Repeat> {
     while open.last() is some((from, word_count)) and word_count >= shared {
       start = from
       if word_count > shared {
-        phrase = words.phrase(order[from], word_count)
-        gain = (to - from) * (phrase.size - 1) - packet.entry_size(phrase)
-        if gain > 0 { repeats.push(Repeat { from, to, word_count, gain }) }
+        (first, uses) = (order[from], to - from)
+        count = words.best_count(first, word_count, uses, code_size)
+        gain = rough_gain(words.text(first, count).size, words.cost(first, count), uses, 1)
+        if gain > 0 { repeats.push(Repeat { from, to, word_count: count, gain }) }
       }
 
       _ = open.pop()
@@ -124,28 +197,30 @@ fn free_occurrences(positions: [Size], word_count: Size, is_covered: [Bool]) -> 
 }
 
 // Returns phrases for `texts`, best first. They will be numbered from `first_number`.
-pub fn pick_phrases(texts: [List<u8>], first_number: Size) -> List<Phrase> {
-  words = Words.of(texts)
+pub fn pick_phrases(texts: [List<u8>], known: Trie, first_number: Size) -> List<Phrase> {
+  words = Words.of(texts, known)
   var order = List.filled_by(words.ids.size, first => Size(first))
   order.sort_with((a, b) => words.following(a) < words.following(b))
 
-  var repeats = Heap.of(find_repeats(words, order), is_better)
-  var is_covered = words.ids.map(id => id == 0), picked = List<Phrase>()
+  var repeats = Heap.of(find_repeats(words, order, pieces.code_size(first_number)), is_better)
+  var is_covered = words.ids.map(id => id == 0), picked = Set<Phrase>()
   while repeats.pop(is_better) is some(repeat) {
-    phrase = words.phrase(order[repeat.from], repeat.word_count)
-    free = free_occurrences(order[repeat.from..repeat.to], repeat.word_count, is_covered)
-    headers = free.count(first => not is_covered[first + repeat.word_count])
-    saved = free.size * (phrase.size - pieces.code_size(first_number + picked.size)) - headers
-    gain = saved - packet.entry_size(phrase)
+    count = repeat.word_count
+    phrases = cut_into_phrases(words.text(order[repeat.from], count))
+    codes = phrases.size * pieces.code_size(first_number + picked.size)
+    free = free_occurrences(order[repeat.from..repeat.to], count, is_covered)
+    headers = free.count(first => words.is_literal[first + count] and not is_covered[first + count])
+    saved = free.sum(first => words.cost(first, count) - codes) - headers
+    gain = saved - phrases.sum(phrase => packet.entry_size(phrase))
     if gain <= 0 { continue }
 
     if repeats.peek() is some(next) and next.gain > gain {
       repeats.push(Repeat { ..repeat, gain }, is_better)
     } else {
-      for first in free { is_covered[first..first + repeat.word_count].fill(true) }
-      picked.push(phrase)
+      for first in free { is_covered[first..first + count].fill(true) }
+      picked.extend(phrases)
     }
   }
 
-  picked
+  picked.keys()
 }

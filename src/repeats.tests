@@ -1,5 +1,7 @@
-fn picks(texts: [Str]) -> List<Text> {
-  pick_phrases(texts.map(text => copy text.bytes), 0).map(phrase => phrase.utf8_lossy())
+fn picks(texts: [Str], known: [Str] = []) -> List<Text> {
+  index = Trie(known.map(phrase => Phrase(copy phrase.bytes)))
+  picked = pick_phrases(texts.map(text => copy text.bytes), index, known.size)
+  picked.map(phrase => phrase.utf8_lossy())
 }
 
 test "the wording around changing numbers is picked, best first" {
@@ -35,6 +37,27 @@ test "occurrences that overlap count once" {
 
 test "a word that's longer than a phrase is cut" {
   expect picks(["x".repeat(1000)]) == ["x".repeat(255)]
+}
+
+test "known phrases are joined, once that saves more than sending them again" {
+  known = ["Fresh ", "cod"]
+
+  // Each use saves one number, and the entry costs 10 bytes.
+  expect picks(List.filled(10, "Fresh cod"), known).is_empty()
+  expect picks(List.filled(11, "Fresh cod"), known) == ["Fresh cod"]
+}
+
+test "new wording is picked without a long known phrase that it always leads into" {
+  notice = "Keep the fire doors shut. ".repeat(8)
+  report = "To all crew: {notice}"
+  expect picks(List.filled(30, report[..]), [notice]) == ["To all crew: "]
+}
+
+test "a long run of known phrases is cut between words" {
+  known = List.filled_by(50, n => "word{10 + n} ")
+  report = known.join("")
+  expect picks(List.filled(30, report[..]), known.map(word => word[..]))
+    == [known[..36].join(""), known[36..].join("")]
 }
 
 table Word | text: Str {

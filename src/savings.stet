@@ -44,12 +44,7 @@ fn savings_over_literals(report: [Piece], phrases: [Phrase]) -> Map<Size, Accoun
   var accounts = Map<Size, Account>()
   for at, piece in report {
     :phrase(number) = piece else continue
-    header = if report.get(at + 1) is some(:literal(text)) {
-      pieces.header_size(text.size)
-    } else {
-      0
-    }
-
+    header = pieces.header_after(report, at)
     edit account = accounts.get_or_insert(number, Account {})
     account.uses += 1
     account.saved += phrases[number].size - pieces.code_size(number) - header
