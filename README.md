@@ -38,8 +38,9 @@ The last command prints what each phrase has saved and cost, in bytes:
     From bergen to aurora: the latest edition here is 0
     0 reports, 0 bytes as 0. Proposals took 0, so the link is 0 bytes ahead
 
-Once an edition is acknowledged, it's worth proposing from the same reports again. A later edition can
-join earlier phrases into longer ones, so wording that never changes may take two to learn in full.
+Once an edition is acknowledged, it's worth proposing from the same reports again, since a later one
+can join earlier phrases into longer ones. Wording that never changes is usually learned in full by
+the second edition, though pages of it may take a third.
 
 A phrase only gets credit for bytes that the other phrases couldn't have saved in its place. So where
 phrases overlap, the `saved` column adds up to less than the reports shrank by.
@@ -53,9 +54,9 @@ Each `encode` makes a new report, even of the same text. One that fails is safe 
 its error says `report 7 may have been made: check status before encoding it again`. **One that's
 killed, by Ctrl-C or a power cut too, can't say so,** and may have made its report all the same. In
 either case, run `status` before you encode anything else. Its second line starts with the count of
-reports made, which is the latest one's number. If that has reached the new report's number (one more
-than the last that `encode` printed), it was made: send its packet from the outbox, and don't encode
-it again. If not, run the same `encode` again. A packet in the outbox doesn't tell you which.
+reports made, which is also the latest one's number. If that has gone up by one since before the
+`encode`, the report was made: send its packet from the outbox, and don't encode it again. If not,
+run the same `encode` again. A packet in the outbox doesn't tell you which.
 
 | If | Then |
 |-|-|
@@ -170,8 +171,9 @@ right files, and that it's safe from crashes and from other commands, are only t
 - **Repeating changes nothing that's kept.** The list of unconfirmed reports, the editions, the one
   that new reports use and both of the office's ledgers stay as they were. It only writes repeats
   and the state.
-- **One report's files can't stop a repeat.** Once it has begun on the reports, it only fails if it
-  can't save the state. That the others are then posted, printed and counted is only tested.
+- **An error in one report's files doesn't end a repeat.** Once it has begun on the reports, the only
+  error that ends it is in saving the state. That it goes on to post, print and count each of the
+  others is only tested.
 
 Of the packets' format:
 
@@ -198,8 +200,9 @@ arrive late, twice or never, but aren't damaged:
 
 - The mix of phrases and literals is the cheapest (against a slow search), in a repeat's edition too.
 - Useful phrases are found. Where padding or wording repeats, a first edition gains at least three
-  quarters of what the best single phrase in a sample would. Where wording never changes, two
-  editions leave nothing to gain by cutting it into the longest phrases, whatever was known before.
+  quarters of what the best single phrase in a sample would. Where up to 1,000 bytes of wording never
+  change, two editions leave nothing to gain by cutting it into the longest phrases, even if parts of
+  it were known before.
 - A report is only taken for a duplicate if its number and its text have arrived before.
 - Each proposed phrase spares the past reports more bytes than it costs, in a first edition and in
   later ones that overlap it. No phrase is credited with more than the reports would have grown
