@@ -5,33 +5,9 @@ import server/scenarios {
   CommandResult, check_all_or_nothing, check_concurrent, read_file, read_file_bytes, remove_file,
   main_host, run_command, start_command, write_file,
 }
-
-// Runs a command that has to succeed, and returns what it printed.
-fn output_of(arguments: Str) -> Text {
-  result = run_command(arguments)
-  expect (result.exit_code, result.stderr) == (0, "")
-  result.stdout
-}
-
-fn complaint(exit_code: Int, message: Str) -> CommandResult {
-  CommandResult { exit_code, stderr: "phrasebook: {message}\n" }
-}
-
-const unreadable = "the packet is damaged, or isn't from this office's peer to this office"
-
-fn contents(path: Str) -> List<u8> { read_file_bytes(path) else panic("{path} is missing") }
-
-fn with_offices(scene: fn()) {
-  scenarios.run(main, autostart: false, files: [("note", "All is well.\n")], () => {
-    for day in 1..=4 {
-      write_file("water{day}", "Fresh water remaining on board: {day}00 tonnes at midnight\n")
-      write_file("pump{day}", "Ballast pump {day} was inspected, and has no defects\n")
-    }
-
-    _ = output_of("ship init --name aurora --peer bergen")
-    _ = output_of("shore init --name bergen --peer aurora")
-    scene()
-  })
+import ./end_to_end/offices {
+  agree_on_water, backlog_of, complaint, contents, copies, files_in, gaps_of, lose_first_report,
+  output_of, propose_water, unreadable, with_offices,
 }
 
 test "a report crosses in edition 0, and is only delivered once" with scenarios {
@@ -135,14 +111,6 @@ test "an office is made once, and has to be there and whole" with scenarios {
     write_file("ship/state", state)
     expect run_command("ship encode note") == complaint(2, "ship: the state file is damaged")
   })
-}
-
-const propose_water = "ship propose water1 water2 water3"
-
-fn agree_on_water() {
-  _ = output_of(propose_water)
-  _ = output_of("shore receive ship/outbox/proposal-1.pkt")
-  _ = output_of("ship receive shore/outbox/ack-1.pkt")
 }
 
 test "an edition is used once it's acknowledged, and not before" with scenarios {
@@ -318,18 +286,6 @@ test "a phrase isn't repaid by text that an earlier edition covers too" with sce
 
 // ## Lost reports
 
-// The lines of `status` that follow the totals of what the office sends, with no table of phrases.
-fn backlog_of(office: Str) -> List<Text> {
-  (sending, _) = output_of("{office} status").cut_text("\n\n")
-  sending.lines()[2..].map(line => Text(line))
-}
-
-// The same, for what it receives.
-fn gaps_of(office: Str) -> List<Text> {
-  (_, some(receiving)) = output_of("{office} status").cut_text("\n\n") else panic("there are two")
-  receiving.lines()[2..].map(line => Text(line))
-}
-
 test "the receiver lists the numbers that it lacks, up to the highest that it has taken"
     with scenarios {
   with_offices(() => {
@@ -413,14 +369,6 @@ test "a repeat doesn't replace another report that has its number" with scenario
     expect output_of("ship repeat 1") == "report 1 again, 25 bytes: send outbox/report-1-2.pkt\n"
   })
 }
-
-// The files whose paths have this in them, in order.
-fn files_in(place: Str) -> List<Text> {
-  paths = main_host().edit_disk(disk => disk.files.keys())
-  paths.filter(path => path.contains(place)).sorted()
-}
-
-fn copies() -> List<Text> { files_in("ship/unconfirmed/") }
 
 test "a copy that's lost or damaged isn't sent, and doesn't hold up the next" with scenarios {
   with_offices(() => {
@@ -567,15 +515,6 @@ test "a report that an earlier version recorded has arrived, and no other with i
     _ = output_of("ship query")
     expect output_of("shore receive ship/outbox/query-1.pkt").starts_with("query 1, {count} of 1 ")
   })
-}
-
-// The ship has sent two reports and a query, and the shore has answered that it lacks the first.
-fn lose_first_report() {
-  _ = output_of("ship encode note")
-  _ = output_of("ship encode water1")
-  remove_file("ship/outbox/report-1.pkt")
-  _ = output_of("ship query")
-  _ = output_of("shore receive ship/outbox/report-2.pkt ship/outbox/query-1.pkt")
 }
 
 test "a lost report is found and sent again, in either direction" with scenarios {
