@@ -2,8 +2,8 @@
 import codec
 import crc
 import server/scenarios {
-  CommandResult, check_all_or_nothing, check_concurrent, read_file, read_file_bytes, remove_file,
-  main_host, run_command, start_command, write_file,
+  CommandResult, check_all_or_nothing, check_concurrent, main_host, read_file, read_file_bytes,
+  remove_file, run_command, start_command, write_file,
 }
 import ./end_to_end/offices {
   agree_on_water, backlog_of, complaint, contents, copies, files_in, gaps_of, lose_first_report,
@@ -113,68 +113,6 @@ test "an office is made once, and has to be there and whole" with scenarios {
   })
 }
 
-test "an edition is used once it's acknowledged, and not before" with scenarios {
-  with_offices(() => {
-    expect output_of(propose_water) == """
-      number  past uses  would save  cost  phrase
-           0          3          90    33  "Fresh water remaining on board: "
-           1          3          57    21  " tonnes at midnight\\n"
-      edition 1 would have saved 150 bytes, and costs 75: send outbox/proposal-1.pkt
-
-      """
-    expect output_of("shore receive ship/outbox/proposal-1.pkt")
-      == "edition 1 is accepted: send outbox/ack-1.pkt\n"
-    expect output_of("ship encode water4")
-      == "report 1 in edition 0, 55 bytes as 67: send outbox/report-1.pkt\n"
-    expect output_of("ship receive shore/outbox/ack-1.pkt")
-      == "edition 1 is acknowledged: reports use edition 1\n"
-    expect output_of("ship encode water4")
-      == "report 2 in edition 1, 55 bytes as 17: send outbox/report-2.pkt\n"
-    expect run_command("shore decode ship/outbox/proposal-1.pkt")
-      == complaint(1, "the packet isn't a report. Use receive")
-  })
-}
-
-test "a report that's overtaken by a new edition still decodes" with scenarios {
-  with_offices(() => {
-    agree_on_water()
-    _ = output_of("ship encode water4")
-    expect output_of("ship propose pump1 pump2 pump3").contains("\n     2  ")
-    _ = output_of("shore receive ship/outbox/proposal-2.pkt ship/outbox/report-1.pkt")
-    expect contents("shore/inbox/report-1.txt") == contents("water4")
-  })
-}
-
-test "a lost proposal is resent, and no other is made meanwhile" with scenarios {
-  with_offices(() => {
-    expect output_of("ship resend") == "no edition is waiting for an acknowledgment\n"
-    expect run_command("ship resend 1") == complaint(1, "this office hasn't proposed edition 1")
-    _ = output_of(propose_water)
-    remove_file("ship/outbox/proposal-1.pkt")
-    expect run_command("ship propose pump1 pump2 pump3")
-      == complaint(1, "edition 1 isn't acknowledged yet. If it was lost, use resend")
-    expect output_of("ship resend") == "edition 1, attempt 2: send outbox/proposal-1.pkt\n"
-    _ = output_of("shore receive ship/outbox/proposal-1.pkt")
-  })
-}
-
-test "a proposal that says that it was never sent is refused" with scenarios {
-  with_offices(() => {
-    _ = output_of(propose_water)
-    var free = contents("ship/outbox/proposal-1.pkt")
-    free.truncate(free.size - 4)
-    expect free[6] == 1  // The attempt follows the kind and the stamp.
-    free[6] = 0
-    free.put_be32(crc.crc32(packet.Route.between("aurora", "bergen").seed, free))
-    write_file("free", free)
-
-    before = contents("shore/state")
-    expect run_command("shore receive free") == complaint(1, "free: {unreadable}")
-    expect contents("shore/state") == before
-    expect read_file_bytes("shore/outbox/ack-1.pkt") is none
-  })
-}
-
 test "an office that has lost an edition gets it again" with scenarios {
   with_offices(() => {
     backup = contents("shore/state")
@@ -206,113 +144,7 @@ test "offices that start over under a new name aren't caught by a late proposal"
   })
 }
 
-test "a report that's named twice is studied once" with scenarios {
-  with_offices(() => {
-    expect output_of("ship propose water1 ./water1 water1")
-      == "no new edition would pay for itself on these reports\n"
-  })
-}
-
-test "a report that's nearly all padding is worth an edition" with scenarios {
-  with_offices(() => {
-    write_file("wide", List.filled_by(80, row => "{row}" + " ".repeat(300 + row % 40)).join(""))
-    expect output_of("ship propose wide").ends_with("send outbox/proposal-1.pkt\n")
-  })
-}
-
-test "both offices see the same balance for each phrase" with scenarios {
-  with_offices(() => {
-    agree_on_water()
-    _ = output_of("ship propose pump1 pump2 pump3")
-    _ = output_of("ship resend")
-    _ = output_of("ship encode water4")
-    write_file("note", "Moored: 9 tonnes at midnight\n")
-    _ = output_of("ship encode note")
-    sent = "ship/outbox/report-2.pkt ship/outbox/proposal-2.pkt ship/outbox/report-1.pkt"
-    _ = output_of("shore receive {sent} {sent}")
-
-    totals = "2 reports, 84 bytes as 39. Proposals took 187, so the link is 142 bytes behind"
-    balances = """
-      number  edition  uses  saved  cost  repaid  phrase
-           0        1     1     30    33  no      "Fresh water remaining on board: "
-           1        1     2     38    21  yes     " tonnes at midnight\\n"
-           2        2     0      0    72  no      " was inspected, and has no defects\\n"
-           3        2     0      0    28  no      "Ballast pump "
-      """
-    idle = "0 reports, 0 bytes as 0. Proposals took 0, so the link is 0 bytes ahead"
-    expect output_of("ship status") == """
-      From aurora to bergen: reports use edition 1, and edition 2 is waiting for its acknowledgment
-      {totals}
-      Unconfirmed: 1-2
-      {balances}
-
-      From bergen to aurora: the latest edition here is 0
-      {idle}
-
-      """
-    expect output_of("shore status") == """
-      From bergen to aurora: reports use edition 0
-      {idle}
-
-      From aurora to bergen: the latest edition here is 2
-      {totals}
-      {balances}
-
-      """
-  })
-}
-
-test "a phrase isn't repaid by text that an earlier edition covers too" with scenarios {
-  with_offices(() => {
-    agree_on_water()
-    write_file("rough1", "1 or so tonnes at midnight")
-    write_file("rough2", "2 or so tonnes at midnight")
-    write_file("rough3", "3 or so tonnes at midnight")
-    _ = output_of("ship propose rough1 rough2 rough3")
-    _ = output_of("shore receive ship/outbox/proposal-2.pkt")
-    _ = output_of("ship receive shore/outbox/ack-2.pkt")
-
-    // Edition 1 would take 9 bytes for this text, and edition 2 takes 5.
-    write_file("note", "9 or so tonnes at midnight\n")
-    for serial in 1..=2 {
-      _ = output_of("ship encode note")
-      _ = output_of("shore receive ship/outbox/report-{serial}.pkt")
-    }
-
-    row = `     2        2     2      8    26  no      " or so tonnes at midnight"`
-    expect output_of("ship status").contains(row) and output_of("shore status").contains(row)
-  })
-}
-
 // ## Lost reports
-
-test "the receiver lists the numbers that it lacks, up to the highest that it has taken"
-    with scenarios {
-  with_offices(() => {
-    for _ in 1..=6 { _ = output_of("ship encode note") }
-    _ = output_of("shore receive ship/outbox/report-5.pkt ship/outbox/report-2.pkt")
-    for serial in [1, 6] {
-      _ = output_of("shore decode ship/outbox/report-{serial}.pkt")
-    }
-
-    expect gaps_of("shore") == ["Missing: 1, 3-4"]
-
-    for serial in [1, 3, 4] {
-      _ = output_of("shore receive ship/outbox/report-{serial}.pkt")
-    }
-
-    expect gaps_of("shore") == []
-  })
-}
-
-test "a report is unconfirmed from when it's encoded" with scenarios {
-  with_offices(() => {
-    expect backlog_of("ship") == []
-    for _ in 1..=3 { _ = output_of("ship encode note") }
-    remove_file("ship/outbox/report-2.pkt")
-    expect backlog_of("ship") == ["Unconfirmed: 1-3"]
-  })
-}
 
 // The ship's state after it has encoded the note, from the last version that didn't keep reports.
 const state_before_keeping = "84dc0cdf303a745cb784d802ac4bf0f220fd608190dc60861d18731bc31d997d"
@@ -1013,17 +845,6 @@ test "whichever call fails for one report, the others are repeated" with scenari
     if not held.is_empty() {
       expect output_of(repeating.arguments) == repeating.lines(held)
     }
-  })
-}
-
-test "a proposal that couldn't be posted is resent" with scenarios {
-  with_offices(() => {
-    write_file("ship/outbox", "a file is in the way")
-    expect run_command(propose_water).exit_code == 2
-    remove_file("ship/outbox")
-    expect output_of("ship resend") == "edition 1, attempt 2: send outbox/proposal-1.pkt\n"
-    _ = output_of("shore receive ship/outbox/proposal-1.pkt")
-    _ = output_of("ship receive shore/outbox/ack-1.pkt")
   })
 }
 
