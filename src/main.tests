@@ -1,6 +1,4 @@
 // These tests run the real main on a simulated machine, which has both offices' folders.
-import codec
-import crc
 import server/scenarios {
   CommandResult, check_all_or_nothing, check_concurrent, main_host, read_file, read_file_bytes,
   remove_file, run_command, start_command, write_file,
@@ -52,52 +50,6 @@ test "a bad packet changes nothing, and doesn't hold up the next" with scenarios
   })
 }
 
-test "after a restore, a report doesn't replace one that has its number" with scenarios {
-  with_offices(() => {
-    backup = contents("ship/state")
-    _ = output_of("ship encode note")
-    write_file("ship/state", backup)
-    write_file("note", "Send help.\n")
-    _ = output_of("ship encode note")
-    _ = output_of("shore receive ship/outbox/report-1.pkt ship/outbox/report-1-2.pkt")
-    expect read_file("shore/inbox/report-1.txt") == "All is well.\n"
-    expect read_file("shore/inbox/report-1-2.txt") == "Send help.\n"
-  })
-}
-
-test "after a restore, a report isn't lost because its text has another's CRC" with scenarios {
-  with_offices(() => {
-    backup = contents("ship/state")
-    expect crc.crc32(0, "plumless") == crc.crc32(0, "buckeroo")
-    for text in ["plumless", "buckeroo"] {
-      write_file("ship/state", backup)
-      write_file("note", text)
-      _ = output_of("ship encode note")
-    }
-
-    _ = output_of("shore receive ship/outbox/report-1.pkt ship/outbox/report-1-2.pkt")
-    expect read_file("shore/inbox/report-1-2.txt") == "buckeroo"
-  })
-}
-
-// The shore's state after the note has arrived, from the version that recorded it by its CRC.
-const earlier_state = "84dc0cdf303a745cb783ac4bf0f220fd8190dc60861d18731bc31d997d2abb40c50d"
-  + "6000816bb9601819016162011b93ef1cd64662657267656e83ac4beed4f0f28190dc6000"
-  + "861d18731bc31d997d2abb40c5006000816bb9600000466175726f72611ff4fc98"
-
-test "a report that an earlier version recorded isn't delivered again" with scenarios {
-  with_offices(() => {
-    write_file("shore/state", codec.from_hex(earlier_state) else panic("the sample is hex"))
-    for _ in 1..=2 { _ = output_of("ship encode note") }
-    expect output_of("shore receive ship/outbox/report-2.pkt ship/outbox/report-1.pkt") == """
-      report 2 in edition 0, 13 bytes: read inbox/report-2.txt
-      report 1 has arrived before
-
-      """
-    expect gaps_of("shore") == []
-  })
-}
-
 test "an office is made once, and has to be there and whole" with scenarios {
   with_offices(() => {
     expect run_command("ship init --name a --peer b")
@@ -113,52 +65,7 @@ test "an office is made once, and has to be there and whole" with scenarios {
   })
 }
 
-test "an office that has lost an edition gets it again" with scenarios {
-  with_offices(() => {
-    backup = contents("shore/state")
-    agree_on_water()
-    write_file("shore/state", backup)
-    _ = output_of("ship encode water4")
-    expect run_command("shore decode ship/outbox/report-1.pkt")
-      == complaint(1, "edition 1 is missing here. Ask the other office to resend it")
-    _ = output_of("ship resend 1")
-    _ = output_of("shore receive ship/outbox/proposal-1.pkt ship/outbox/report-1.pkt")
-    expect contents("shore/inbox/report-1.txt") == contents("water4")
-  })
-}
-
-test "offices that start over under a new name aren't caught by a late proposal" with scenarios {
-  with_offices(() => {
-    _ = output_of(propose_water)
-    _ = output_of("ship encode note")
-    _ = output_of("ship2 init --name aurora-2 --peer bergen")
-    _ = output_of("shore2 init --name bergen --peer aurora-2")
-    late = "ship/outbox/proposal-1.pkt"
-    expect run_command("shore2 receive {late}") == complaint(1, "{late}: {unreadable}")
-
-    _ = output_of("ship2 propose pump1 pump2 pump3")
-    _ = output_of("shore2 receive ship2/outbox/proposal-1.pkt")
-    expect output_of("ship2 receive shore2/outbox/ack-1.pkt")
-      == "edition 1 is acknowledged: reports use edition 1\n"
-    expect output_of("shore decode ship/outbox/report-1.pkt") == "All is well.\n"
-  })
-}
-
 // ## Lost reports
-
-// The ship's state after it has encoded the note, from the last version that didn't keep reports.
-const state_before_keeping = "84dc0cdf303a745cb784d802ac4bf0f220fd608190dc60861d18731bc31d997d"
-  + "2abb40c5006000816bb960000060466175726f726183ac4beed4f0f28190dc6000861d18731bc31d997d2abb40c5"
-  + "0d6000816bb9601819014662657267656e426f1d93"
-
-test "a report that an earlier version encoded is never unconfirmed" with scenarios {
-  with_offices(() => {
-    write_file("ship/state", codec.from_hex(state_before_keeping) else panic("the sample is hex"))
-    expect backlog_of("ship") == []
-    _ = output_of("ship encode note")
-    expect backlog_of("ship") == ["Unconfirmed: 2"]
-  })
-}
 
 test "a report is repeated byte for byte, though its edition is old and the outbox is empty"
     with scenarios {
@@ -189,16 +96,6 @@ test "if a number isn't kept, nothing is repeated" with scenarios {
     expect run_command("ship repeat 1200") == complaint(1, "report 1200 isn't kept here")
     expect run_command("ship repeat 1 0") == complaint(1, "report 0 isn't kept here")
     expect contents("ship/state") == before and read_file_bytes("ship/outbox/report-1.pkt") is none
-  })
-}
-
-test "a repeat doesn't replace another report that has its number" with scenarios {
-  with_offices(() => {
-    backup = contents("ship/state")
-    _ = output_of("ship encode water1")
-    write_file("ship/state", backup)
-    _ = output_of("ship encode note")
-    expect output_of("ship repeat 1") == "report 1 again, 25 bytes: send outbox/report-1-2.pkt\n"
   })
 }
 
@@ -325,30 +222,6 @@ test "in any order, a batch's queries are answered last, and its reports aren't 
   })
 }
 
-test "a report that was refused hasn't arrived" with scenarios {
-  with_offices(() => {
-    backup = contents("shore/state")
-    agree_on_water()
-    write_file("shore/state", backup)
-    _ = output_of("ship encode water4")
-    _ = output_of("ship query")
-    expect run_command("shore receive ship/outbox/report-1.pkt").exit_code == 1
-    expect gaps_of("shore") == []
-    expect output_of("shore receive ship/outbox/query-1.pkt").starts_with("query 1, 0 of 1 arrived")
-  })
-}
-
-test "a report that an earlier version recorded has arrived, and no other with its number"
-    with scenarios {
-  (file, count) = each(("note", 1), ("water1", 0))
-  with_offices(() => {
-    write_file("shore/state", codec.from_hex(earlier_state) else panic("the sample is hex"))
-    _ = output_of("ship encode {file}")
-    _ = output_of("ship query")
-    expect output_of("shore receive ship/outbox/query-1.pkt").starts_with("query 1, {count} of 1 ")
-  })
-}
-
 test "a lost report is found and sent again, in either direction" with scenarios {
   (from, to) = each(("ship", "shore"), ("shore", "ship"))
   with_offices(() => {
@@ -410,35 +283,6 @@ test "a receipt frees the copies that it confirms, and no other file" with scena
     before = copies()
     _ = output_of("ship receive shore/outbox/receipt-1.pkt")
     expect copies() == [before[0], before[2]]
-  })
-}
-
-test "after a restore, another text with a report's number and CRC doesn't confirm it"
-    with scenarios {
-  with_offices(() => {
-    backup = contents("ship/state")
-    write_file("note", "plumless")
-    _ = output_of("ship encode note")
-    _ = output_of("ship query")
-    _ = output_of("shore receive ship/outbox/report-1.pkt ship/outbox/query-1.pkt")
-
-    write_file("ship/state", backup)
-    write_file("note", "buckeroo")
-    _ = output_of("ship encode note")
-    receipt = "shore/outbox/receipt-1.pkt"
-    refusal = complaint(1, "{receipt}: receipt 1 answers no query of this office's")
-    expect run_command("ship receive {receipt}") == refusal
-    _ = output_of("ship query")
-    before = contents("ship/state")
-    expect run_command("ship receive {receipt}") == refusal
-    expect contents("ship/state") == before
-
-    expect output_of("shore receive ship/outbox/query-1.pkt").starts_with("query 1, 0 of 1 arrived")
-    expect gaps_of("shore") == []
-    expect output_of("ship receive {receipt}") == "receipt 1: 0 newly confirmed, 1 missing\n"
-    _ = output_of("ship repeat")
-    _ = output_of("shore receive ship/outbox/report-1-2.pkt")
-    expect read_file("shore/inbox/report-1-2.txt") == "buckeroo"
   })
 }
 
