@@ -34,6 +34,18 @@ pub fn complaint(exit_code: Int, message: Str) -> CommandResult {
 
 pub const unreadable = "the packet is damaged, or isn't from this office's peer to this office"
 
+// More calls to the disk than any of these commands makes.
+pub const call_limit = 160
+
+// Runs a command on a disk that fails one call, after this many that work.
+pub fn run_with_fault(arguments: Str, calls_before: Int) -> CommandResult {
+  main_host().edit_disk(disk => disk.failing_calls = [calls_before])
+  result = run_command(arguments)
+  unused = main_host().edit_disk(disk => replace(edit disk.failing_calls, []))
+  if calls_before == call_limit { expect not unused.is_empty() }
+  result
+}
+
 // ## Looking at an office
 
 pub fn contents(path: Str) -> List<u8> { read_file_bytes(path) else panic("{path} is missing") }
