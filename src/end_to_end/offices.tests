@@ -58,16 +58,21 @@ pub fn files_in(place: Str) -> List<Text> {
 
 pub fn copies() -> List<Text> { files_in("ship/unconfirmed/") }
 
-// The lines of `status` that follow the totals of what the office sends, with no table of phrases.
+// The lines of `status` between the totals of what the office sends and its table of phrases.
 pub fn backlog_of(office: Str) -> List<Text> {
   (sending, _) = output_of("{office} status").cut_text("\n\n")
-  sending.lines()[2..].map(line => Text(line))
+  lines_after_totals(sending)
 }
 
 // The same, for what it receives.
 pub fn gaps_of(office: Str) -> List<Text> {
   (_, some(receiving)) = output_of("{office} status").cut_text("\n\n") else panic("there are two")
-  receiving.lines()[2..].map(line => Text(line))
+  lines_after_totals(receiving)
+}
+
+fn lines_after_totals(section: Str) -> List<Text> {
+  (above_table, _) = section.cut_text("\nnumber  edition  ")
+  above_table.lines()[2..].map(line => Text(line))
 }
 
 // ## Traffic that many tests start from

@@ -22,7 +22,7 @@ test "a report is repeated byte for byte, though its edition is old and the outb
 
       """
     expect contents("ship/outbox/report-1.pkt") == original
-    expect backlog_of("ship")[..2] == ["Unconfirmed: 1-2", "Repeats and queries took 84 bytes"]
+    expect backlog_of("ship") == ["Unconfirmed: 1-2", "Repeats and queries took 84 bytes"]
     expect output_of("ship status").contains("\n2 reports, 110 bytes as 84. Proposals took 65,")
   })
 }
@@ -69,7 +69,7 @@ test "missing reports fall back on an earlier edition, when the shore has lost t
       report 2 again in edition 0, 67 bytes: send outbox/report-2.pkt
 
       """
-    expect backlog_of("ship")[..2] == ["Unconfirmed: 1-2", "Repeats and queries took 158 bytes"]
+    expect backlog_of("ship") == ["Unconfirmed: 1-2", "Repeats and queries took 158 bytes"]
     expect output_of("ship repeat --edition 0") == "no report is missing\n"
     expect output_of("ship receive shore/outbox/receipt-1.pkt")
       == "receipt 1: 0 newly confirmed, 0 missing\n"
