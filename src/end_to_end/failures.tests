@@ -12,6 +12,9 @@ fn prepare_traffic() {
   lose_first_report()
 }
 
+// Until then, the ship can't propose another edition, or repeat a report in this one.
+fn acknowledge_edition() { _ = output_of(Action.receive_acknowledgment.arguments) }
+
 table Action             | arguments: Str {
   propose                | "ship propose pump1 pump2 pump3"
   resend                 | "ship resend 1"
@@ -44,7 +47,7 @@ test "a repeat in another edition takes turns with every command" with scenarios
   other = each(Action.all)
   with_offices(() => {
     prepare_traffic()
-    _ = output_of(Action.receive_acknowledgment.arguments)
+    acknowledge_edition()
     check_concurrent(Action.repeat_in_edition.arguments, other.arguments, reads: ["ship status"])
   })
 }
@@ -55,29 +58,46 @@ test "whatever fails, an office is made whole or not at all" with scenarios {
   with_offices(() => check_all_or_nothing("boat init --name a --peer b", reads: ["boat status"]))
 }
 
+// `propose` and `repeat` promise a little less, and have their own tests below.
 test "whatever fails, the office is as it was or the command is done" with scenarios {
   set_time_limit(120s)
-  action = each(Action.all)
+  action = each(Action.all.filter(action => action is not :propose | :repeat | :repeat_in_edition))
   with_offices(() => {
     prepare_traffic()
-    if action is :propose | :repeat_in_edition {
-      _ = output_of(Action.receive_acknowledgment.arguments)
-    }
+    check_all_or_nothing(action.arguments, reads: ["ship status"])
+  })
+}
 
-    // After a disk error in one report, a repeat goes on with the other. So under such errors, it's
-    // each report that's all or nothing.
-    var arguments = action.arguments
-    if action is :repeat | :repeat_in_edition {
-      if each(true, false) {
-        check_all_or_nothing(arguments, reads: ["ship status"], except: [:error])
-        return
-      }
+// A proposal that's saved and never posted is like one that the link lost. See "a proposal that
+// couldn't be posted is resent" in editions.tests.
+test "whatever fails, a new edition is saved whole or not at all" with scenarios {
+  set_time_limit(120s)
+  with_offices(() => {
+    prepare_traffic()
+    acknowledge_edition()
+    check_all_or_nothing(Action.propose.arguments, reads: ["ship status"], ignored_files: [
+      "ship/outbox/proposal-2.pkt",
+    ])
+  })
+}
 
-      arguments = arguments.trim_suffix(" 2")
-    }
+// Returns each kind of `repeat` in turn, without its numbers.
+fn prepare_repeat() -> Text {
+  prepare_traffic()
+  if each(true, false) { return "ship repeat" }
+  acknowledge_edition()
+  "ship repeat --edition 1"
+}
 
-    // A proposal that's saved and never posted is like one that the link lost. See the next test.
-    ignored_files: List<Text> = if action == :propose { ["ship/outbox/proposal-2.pkt"] } else { [] }
-    check_all_or_nothing(arguments, reads: ["ship status"], ignored_files: ignored_files)
+test "whatever fails, one report is repeated or the office is as it was" with scenarios {
+  set_time_limit(120s)
+  with_offices(() => check_all_or_nothing("{prepare_repeat()} 1", reads: ["ship status"]))
+}
+
+// After a disk error in one report, a repeat goes on with the other. setbacks.tests tries those.
+test "after a kill or a power cut, both reports are repeated or neither" with scenarios {
+  set_time_limit(120s)
+  with_offices(() => {
+    check_all_or_nothing("{prepare_repeat()} 1 2", reads: ["ship status"], except: [:error])
   })
 }
