@@ -20,6 +20,15 @@ test "a report crosses in edition 0, and is only delivered once" with scenarios 
   })
 }
 
+test "both offices are made under their names" with scenarios {
+  with_offices(() => {
+    expect output_of("boat init --name aurora --peer bergen")
+      == "made the office aurora, which talks to bergen\n"
+    expect output_of("quay init --name bergen --peer aurora")
+      == "made the office bergen, which talks to aurora\n"
+  })
+}
+
 test "any bytes go from the shore to the ship" (text: List<u8>) with scenarios {
   with_offices(() => {
     expect run_command("shore encode -", input: text).exit_code == 0
@@ -42,6 +51,17 @@ test "a bad packet changes nothing, and doesn't hold up the next" with scenarios
       stdout: "report 1 in edition 0, 13 bytes: read inbox/report-1.txt\n",
       stderr: "phrasebook: \"gone\": no such file or folder\nphrasebook: cut: {unreadable}\n",
     }
+  })
+}
+
+test "an error quotes a file's name only if it isn't a plain word" with scenarios {
+  with_offices(() => {
+    write_file("cut", "R")
+    write_file("cut,2", "R")
+    expect run_command("shore receive cut") == complaint(1, "cut: {unreadable}")
+    expect run_command("shore receive cut,2") == complaint(1, "\"cut,2\": {unreadable}")
+    expect run_command("boat,2 status")
+      == complaint(2, "\"boat,2\": there's no office here. Make one with init")
   })
 }
 

@@ -1,6 +1,6 @@
 // Proposing editions, and agreeing on them over a link that loses packets.
 import crc
-import server/scenarios { read_file_bytes, remove_file, run_command, write_file }
+import server/scenarios { CommandResult, read_file_bytes, remove_file, run_command, write_file }
 import ../packet
 import ./offices {
   agree_on_water, complaint, contents, output_of, propose_water, unreadable, with_offices,
@@ -66,6 +66,42 @@ test "a lost proposal is resent, and no other is made meanwhile" with scenarios 
       == complaint(1, "edition 1 isn't acknowledged yet. If it was lost, use resend")
     expect output_of("ship resend") == "edition 1, attempt 2: send outbox/proposal-1.pkt\n"
     _ = output_of("shore receive ship/outbox/proposal-1.pkt")
+  })
+}
+
+test "while an edition waits, reports go in the one before, and each attempt is charged"
+    with scenarios {
+  with_offices(() => {
+    expect output_of("{propose_water} water1") == """
+      number  past uses  would save  cost  phrase
+           0          3          90    33  "Fresh water remaining on board: "
+           1          3          57    21  " tonnes at midnight\\n"
+      edition 1 would have saved 150 bytes, and costs 75: send outbox/proposal-1.pkt
+
+      """
+    expect run_command("ship propose water1 water2")
+      == complaint(1, "edition 1 isn't acknowledged yet. If it was lost, use resend")
+    expect output_of("ship resend") == "edition 1, attempt 2: send outbox/proposal-1.pkt\n"
+
+    text = "Fresh water remaining on board: 400 tonnes at midnight\n"
+    expect run_command("ship encode -", input: text) == CommandResult {
+      exit_code: 0,
+      stdout: "report 1 in edition 0, 55 bytes as 67: send outbox/report-1.pkt\n",
+    }
+
+    expect output_of("shore decode ship/outbox/report-1.pkt") == text
+    expect output_of("ship status") == """
+      From aurora to bergen: reports use edition 0, and edition 1 is waiting for its acknowledgment
+      1 report, 55 bytes as 67. Proposals took 130, so the link is 142 bytes behind
+      Unconfirmed: 1
+      number  edition  uses  saved  cost  repaid  phrase
+           0        1     0      0    66  no      "Fresh water remaining on board: "
+           1        1     0      0    42  no      " tonnes at midnight\\n"
+
+      From bergen to aurora: the latest edition here is 0
+      0 reports, 0 bytes as 0. Proposals took 0, so the link is 0 bytes ahead
+
+      """
   })
 }
 

@@ -1,7 +1,7 @@
 // Offices that an earlier version made.
 import codec
 import server/scenarios { write_file }
-import ./offices { backlog_of, gaps_of, output_of, with_offices }
+import ./offices { backlog_of, contents, gaps_of, output_of, with_offices }
 
 // The shore's state after the note has arrived, from the version that recorded it by its CRC.
 const earlier_state = "84dc0cdf303a745cb783ac4bf0f220fd8190dc60861d18731bc31d997d2abb40c50d"
@@ -12,6 +12,25 @@ const earlier_state = "84dc0cdf303a745cb783ac4bf0f220fd8190dc60861d18731bc31d997
 const state_before_keeping = "84dc0cdf303a745cb784d802ac4bf0f220fd608190dc60861d18731bc31d997d"
   + "2abb40c5006000816bb960000060466175726f726183ac4beed4f0f28190dc6000861d18731bc31d997d2abb40c5"
   + "0d6000816bb9601819014662657267656e426f1d93"
+
+// The shore's state as it's saved today, with an arrival of each kind, a kept report and a query.
+const current_state = "85dc0cdf303a745cb7a9c885d802ac4b63e7f0f220fd6162025820fc80289eb34ab098f0"
+  + "c1f85504d2a028dc9365f8544d61bc6f8d2e6b43a187ec8190dc6002861d18731bc31d997d2abb40c5181a600081"
+  + "6bb9601832026162011b93ef1cd64662657267656e83ac4beed4f0f28190dc6000861d18731bc31d997d2abb40c5"
+  + "0d6000816bb960181901466175726f7261835c20cfaa38afa10247c8f7fea102c090f8bb01011f1684c44e3495ff"
+  + "1c0fa104923792676ae1f7fe000083b416fd25f9ac011b93ef1cd61b9e2880fc1f529b4fc718b1c0559f5045f6"
+
+test "the state's bytes don't change, whatever its fields are called" with scenarios {
+  with_offices(() => {
+    write_file("shore/state", codec.from_hex(earlier_state) else panic("the sample is hex"))
+    for _ in 1..=2 { _ = output_of("ship encode note") }
+    _ = output_of("ship query")
+    _ = output_of("shore receive ship/outbox/report-2.pkt ship/outbox/query-1.pkt")
+    _ = output_of("shore encode note")
+    _ = output_of("shore query")
+    expect codec.hex(contents("shore/state")) == current_state
+  })
+}
 
 test "a report that an earlier version recorded isn't delivered again" with scenarios {
   with_offices(() => {
