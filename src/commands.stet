@@ -6,11 +6,13 @@
 // forgotten. Queries and repeats are posted like reports, and receipts like acknowledgments. A
 // report's copy is on disk for as long as the state says that it's kept.
 import io
+import ./backlog { Kept }
 import ./display { byte_count }
 import ./folder { Office }
 import ./packet { Proposal, Report, Stamp }
 import ./queries { Label, Query, Receipt }
 import ./refusal { Refusal }
+import ./repeating { Outcome, Posted, Setback }
 import ./sender { Edition }
 
 pub fn init(dir: Path, name: Str, peer: Str) -> Text {
@@ -83,13 +85,8 @@ pub fn ask(dir: Path) -> Text {
   "query {query.number} asks about {query.labels.size.with_noun("report", "reports")}: send {name}"
 }
 
-// Why the report with this number couldn't be repeated.
-pub type Setback = bad_copy(Size) | not_posted(Size, io.Error)
-
-pub data Repeats { lines: List<Text> = [], setbacks: List<Setback> = [] }
-
 // With no numbers, it repeats the reports that are missing. With no edition, it posts their copies.
-pub fn repeat(dir: Path, serials: [Size], edition: Size?) -> Repeats {
+pub fn repeat(dir: Path, serials: [Size], edition: Size?) -> Outcome {
   claim if fails Refusal(_) { folder.save never called and folder.repost never called }
 
   // Once it has begun on the reports, only the state can stop it, and no one report's files can.
@@ -106,7 +103,7 @@ pub fn repeat(dir: Path, serials: [Size], edition: Size?) -> Repeats {
       and match edition {
         none => sent == original
         some(number) =>
-          number <= was.sender.acknowledged and is_rewritten(sent, original, number, was)
+          number <= was.sender.acknowledged and repeating.is_rewritten(sent, original, number, was)
       }
   }
 
@@ -120,61 +117,38 @@ pub fn repeat(dir: Path, serials: [Size], edition: Size?) -> Repeats {
 
   _lock = folder.lock(dir)
   var office = folder.load(dir)
-  if edition is some(number) and number > office.sender.book.latest() {
-    fail Refusal.never_proposed(number)
-  }
-
-  chosen =
-    office.backlog.select(if serials.is_empty() { office.backlog.missing() } else { serials })
-  if chosen.is_empty() { return Repeats { lines: ["no report is missing"] } }
-
-  target = edition.map(number => office.sender.acknowledged_edition(number))
-  again = edition.map(number => "again in edition {number}") else "again"
-  var repeats = Repeats {}, posted = Set<Size>(), size = 0
-  for report in chosen {
-    serial = report.label.serial
-    original = folder.read_copy(dir, report) else {
-      repeats.setbacks.push(:bad_copy(serial))
+  plan = repeating.plan(office, serials, edition) else return Outcome {}
+  var outcome = Outcome {}
+  for report in plan.reports {
+    posted = repeat_one(dir, office, report, plan.edition) catch setback {
+      outcome.setbacks.push(setback)
       continue
     }
 
-    sent = if target is some(wanted) { rewrite(office, original, wanted) } else { original }
-    name = folder.repost(dir, serial, sent) catch cause {
-      repeats.setbacks.push(:not_posted(serial, cause))
-      continue
-    }
-
-    posted.add(serial)
-    size += sent.size
-    repeats.lines.push("report {serial} {again}, {byte_count(sent.size)}: send {name}")
+    outcome.posted.push(posted)
   }
 
-  office.backlog.add_repeats(posted, size)
+  office.backlog.add_repeats(
+    Set.of(outcome.posted.map(report => report.serial)),
+    outcome.posted.sum(report => report.size),
+  )
   folder.save(dir, office)
-  repeats
+  outcome
 }
 
-// Whether `sent` has the number and the text of the report in `original`, in this edition.
-spec fn is_rewritten(sent: [u8], original: [u8], edition: Size, office: Office) -> Bool {
-  any again: Report {
-    packet.is_sealed(sent, packet.packet_bytes(:report(again)), office.outgoing())
-      and again.edition.number == edition
-      and every first: Report {
-        if packet.is_sealed(original, packet.packet_bytes(:report(first)), office.outgoing()) {
-          again.serial == first.serial and office.sender.book.reads_same(first, again)
-        }
-      }
+fn repeat_one(dir: Path, office: Office, report: Kept, edition: Edition?) -> Posted {
+  proved require if edition is some(wanted) { wanted.is_of(office.sender.book) }
+
+  serial = report.label.serial
+  original = folder.read_copy(dir, report) else fail Setback.bad_copy(serial)
+  sent = if edition is some(wanted) {
+    repeating.rewrite(office, original, wanted)
+  } else {
+    original
   }
-}
 
-// `original` is a kept packet, which has matched its fingerprint.
-fn rewrite(office: Office, original: [u8], edition: Edition) -> List<u8> {
-  proved require edition.is_of(office.sender.book)
-  claim is_rewritten(result, original, edition.stamp.number, office)
-
-  some(:report(report)) =
-    packet.decode(original, office.outgoing()) else panic("only this office's reports are kept")
-  packet.encode(:report(office.sender.rewrite(report, edition)), office.outgoing())
+  name = folder.repost(dir, serial, sent) catch cause { fail Setback.not_posted(serial, cause) }
+  Posted { serial, size: sent.size, name }
 }
 
 // Whether these bytes are a report from the office's peer, which spells this text.

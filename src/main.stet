@@ -267,17 +267,11 @@ fn receive_one(dir: Path, file: cli.File, bytes: [u8]) -> u8 {
 
 // One report that can't be repeated doesn't hold up the others. Returns the exit code.
 fn repeat_all(dir: Path, serials: [Size], edition: Size?) -> u8 {
-  repeats = commands.repeat(dir, serials, edition)
-  for line in repeats.lines { Console.print(line) }
+  outcome = commands.repeat(dir, serials, edition)
+  for line in outcome.lines(edition) { Console.print(line) }
 
   var code: u8 = 0
-  for setback in repeats.setbacks {
-    code = match setback {
-      :bad_copy(n) =>
-        io.report(failed, "phrasebook: the kept copy of report {n} is lost or damaged")
-      :not_posted(n, why) => io.report(failed, "phrasebook: report {n} couldn't be posted: {why}")
-    }
-  }
+  for setback in outcome.setbacks { code = io.report(failed, "phrasebook: {setback}") }
 
   code
 }
