@@ -207,6 +207,14 @@ fn read_distinct(files: [cli.File]) -> List<List<u8>> {
   reports
 }
 
+// Logs an error, and returns the exit code. The file's name is kept out of `why`, since a name at
+// the start of a LogLine is always put in quotes.
+fn complain(code: u8, why: LogLine, about: cli.File? = none) -> u8 {
+  var line: LogLine = "phrasebook:"
+  if about is some(file) { line.add(" {file.text()}:") }
+  io.report(code, "{line} {why}")
+}
+
 // The report is made even if its line can't be printed. Returns the exit code.
 fn announce(encoded: Encoded) -> u8 {
   io.write_stdout("{encoded.line}\n") catch cause {
@@ -218,11 +226,8 @@ fn announce(encoded: Encoded) -> u8 {
 }
 
 fn warn(code: u8, doubt: MayBeMade) -> u8 {
-  Log.line("phrasebook: {doubt.cause}")
-  io.report(
-    code,
-    "phrasebook: report {doubt.serial} may have been made: check status before encoding it again",
-  )
+  _ = complain(code, "{doubt.cause}")
+  complain(code, "report {doubt.serial} may have been made: check status before encoding it again")
 }
 
 // One bad packet doesn't hold up the others. Queries wait until the end, so that their receipts
@@ -240,7 +245,7 @@ fn receive_all(dir: Path, files: [cli.File]) -> u8 {
     invariant every query in queries { packet.is_query(query.1) }
 
     bytes = io.read(file.path()) catch e {
-      code = io.report(failed, "phrasebook: {e}")
+      code = complain(failed, "{e}")
       continue
     }
 
@@ -258,7 +263,7 @@ fn receive_all(dir: Path, files: [cli.File]) -> u8 {
 
 fn receive_one(dir: Path, file: cli.File, bytes: [u8]) -> u8 {
   outcome = commands.receive(dir, bytes) catch Refusal(why) {
-    return io.report(refused, "phrasebook: {file.text()}: {why}")
+    return complain(refused, "{why}", about: file)
   }
 
   Console.print(outcome)
@@ -271,7 +276,7 @@ fn repeat_all(dir: Path, serials: [Size], edition: Size?) -> u8 {
   for line in outcome.lines(edition) { Console.print(line) }
 
   var code: u8 = 0
-  for setback in outcome.setbacks { code = io.report(failed, "phrasebook: {setback}") }
+  for setback in outcome.setbacks { code = complain(failed, "{setback}") }
 
   code
 }
@@ -314,10 +319,10 @@ fn main() -> u8 {
   options = cli.read<Options>("phrasebook") catch e { return cli.report(e) }
   run(options.office.path(), options.command) catch e {
     match e {
-      Refusal(why) => io.report(refused, "phrasebook: {why}")
-      io.Error(why) => io.report(failed, "phrasebook: {why}")
+      Refusal(why) => complain(refused, "{why}")
+      io.Error(why) => complain(failed, "{why}")
       MayBeMade(doubt) => warn(failed, doubt)
-      folder.Problem(why) => io.report(failed, "phrasebook: {options.office.text()}: {why.message}")
+      folder.Problem(why) => complain(failed, why.message, about: options.office)
     }
   }
 }
