@@ -1,13 +1,13 @@
 // Decides which phrases are worth adding to a dictionary, by encoding past reports with them.
 import ./packet
 import ./pieces { Phrase }
-import ./repeats
+import ./recurrences
 import ./savings { Account, Tally }
 import ./search { Search }
 import ./splitter
 import ./trie { Trie }
 
-// A search leaves scraps between its picks, which may repeat in turn. They soon run out.
+// A search leaves scraps between its picks, which may recur in turn. They soon run out.
 const max_searches = 6
 
 // What each phrase would have saved on these reports, with `added` numbered after `known`.
@@ -62,7 +62,7 @@ fn find_candidates(known: [Phrase], reports: [List<u8>]) -> List<Phrase> {
   index = Trie(known)
   var candidates = List<Phrase>(), seen = Set.of(known), uncovered: List<List<u8>> = copy reports
   for _ in 0..max_searches {
-    picked = repeats.pick_phrases(uncovered, index, known.size + candidates.size)
+    picked = recurrences.pick_phrases(uncovered, index, known.size + candidates.size)
     fresh = picked.filter(phrase => not seen.has(phrase))
     if fresh.is_empty() { break }
     uncovered = scraps(known, fresh, uncovered)

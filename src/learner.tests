@@ -107,7 +107,7 @@ fn best_single_gain(reports: [Text]) -> Int {
   best
 }
 
-// Each of these gives many repeats that can stand in for each other.
+// Each of these gives many recurrences that can stand in for each other.
 type Overlap = padding | leaders | excerpts
 
 fn Overlap.wording(self, from: Int, to: Int) -> Text {

@@ -152,7 +152,7 @@ type Command =
   | resend(edition: Size?)  // repeat a proposal (by default, the unacknowledged one)
   | encode(report: cli.FileOrDash)  // put a report's packet in the outbox
   | query  // ask which of the unconfirmed reports have arrived
-  | repeat(reports: List<Size>, Repeat)  // post reports again (by default, the missing ones)
+  | repeat(reports: List<Size>, RepeatOptions)  // post reports again (by default, the missing ones)
   | receive(packets: Files)  // take in packets from the other office
   | decode(packet: cli.FileOrDash)  // print a report's text, and record nothing
   | status  // show the editions, and whether each phrase has repaid its cost
@@ -164,11 +164,11 @@ data Names {
 
 Names is cli.Cli { name as "--name NAME", peer as "--peer NAME" }
 
-data Repeat {
+data RepeatOptions {
   edition: Size?,  // write them in edition N, and not as they were first sent
 }
 
-Repeat is cli.Cli { edition as "--edition N" }
+RepeatOptions is cli.Cli { edition as "--edition N" }
 
 type Name = Text where not it.is_blank(), "can't be blank"
 type Files = List<cli.File> where it.size > 0

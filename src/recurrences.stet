@@ -1,11 +1,13 @@
-// Finds repeated runs of words that look worth making into phrases.
+// Finds recurrences, which are runs of words that occur more than once, and picks those that look
+// worth making into phrases.
 //
-// Sorting the word positions by the words that follow puts each repeat's occurrences side by side.
-// The repeats are then taken greedily, best first, and each covers its text, so that no byte is
-// counted for two of them. The gains here are rough, and the learner measures the real ones.
+// Sorting the word positions by the words that follow puts each recurrence's occurrences side by
+// side. The recurrences are then taken greedily, best first, and each covers its text, so that no
+// byte is counted for two of them. The gains here are rough, and the learner measures the real
+// ones.
 //
 // A known phrase counts as one word, which costs just its number. So a run of known phrases is a
-// repeat like any other, and gains what it would save over them.
+// recurrence like any other, and gains what it would save over them.
 import ./packet
 import ./pieces { Phrase, max_phrase_size }
 import ./search { Search }
@@ -13,15 +15,16 @@ import ./splitter
 import ./trie { Trie }
 
 // This bounds the work of sorting. In literal text it's one phrase, and among known ones, several.
-const max_repeat_cost = max_phrase_size
+const max_recurrence_cost = max_phrase_size
 
-// The texts, joined and cut into words. An empty word follows each text, and no repeat crosses it.
+// The texts, joined and cut into words. An empty word follows each text, and no recurrence crosses
+// it.
 type Words {
   bytes: List<u8> = [],
   starts: List<Size> = [0],  // where each word starts, and then where the last one ends
   ids: List<Size> = [],      // equal for equal words
   costs: List<u8> = [],      // the bytes that each word takes with the known phrases
-  reaches: List<Size> = [],  // for each word, the word after the longest repeat that starts there
+  reaches: List<Size> = [],  // for each word, the end of the longest recurrence that starts there
   is_literal: List<Bool> = [],
 }
 
@@ -105,7 +108,7 @@ fn Words.end_text(edit self) {
   @push([], 0, 0, is_literal: false)
   var reach = @reaches.size, cost = 0
   for first in @reaches.size..=end {
-    while reach < end and cost + @costs[reach] <= max_repeat_cost {
+    while reach < end and cost + @costs[reach] <= max_recurrence_cost {
       cost += @costs[reach]
       reach += 1
     }
@@ -152,17 +155,17 @@ fn Words.best_count(self, first: Size, word_count: Size, uses: Int, code_size: I
 }
 
 // A run of `word_count` words, which starts at each of the positions `order[from..to]`.
-data Repeat { from: Size, to: Size, word_count: Size, gain: Int }
+data Recurrence { from: Size, to: Size, word_count: Size, gain: Int }
 
-fn is_better(a: Repeat, b: Repeat) -> Bool {
+fn is_better(a: Recurrence, b: Recurrence) -> Bool {
   (a.gain, a.word_count, a.from) > (b.gain, b.word_count, b.from)
 }
 
-// Returns each repeat that would lose an occurrence if it were a word longer, cut to its best
+// Returns each recurrence that would lose an occurrence if it were a word longer, cut to its best
 // length. Its gain is hopeful, and supposes that all its occurrences can be used, with one-byte
 // numbers.
-fn find_repeats(words: Words, order: [Size], code_size: Int) -> List<Repeat> {
-  var repeats = List<Repeat>(), open = List<(Size, Size)>()
+fn find_recurrences(words: Words, order: [Size], code_size: Int) -> List<Recurrence> {
+  var found = List<Recurrence>(), open = List<(Size, Size)>()
   for to in 1..=order.size {
     shared = if to < order.size { words.shared_count(order[to - 1], order[to]) } else { 0 }
     var start = to - 1
@@ -172,7 +175,7 @@ fn find_repeats(words: Words, order: [Size], code_size: Int) -> List<Repeat> {
         (first, uses) = (order[from], to - from)
         count = words.best_count(first, word_count, uses, code_size)
         gain = rough_gain(words.text(first, count).size, words.cost(first, count), uses, 1)
-        if gain > 0 { repeats.push(Repeat { from, to, word_count: count, gain }) }
+        if gain > 0 { found.push(Recurrence { from, to, word_count: count, gain }) }
       }
 
       _ = open.pop()
@@ -181,7 +184,7 @@ fn find_repeats(words: Words, order: [Size], code_size: Int) -> List<Repeat> {
     open.push((start, shared))
   }
 
-  repeats
+  found
 }
 
 // Returns the occurrences that overlap neither covered text nor each other.
@@ -202,20 +205,20 @@ pub fn pick_phrases(texts: [List<u8>], known: Trie, first_number: Size) -> List<
   var order = List.filled_by(words.ids.size, first => Size(first))
   order.sort_with((a, b) => words.following(a) < words.following(b))
 
-  var repeats = Heap.of(find_repeats(words, order, pieces.code_size(first_number)), is_better)
+  var ranked = Heap.of(find_recurrences(words, order, pieces.code_size(first_number)), is_better)
   var is_covered = words.ids.map(id => id == 0), picked = Set<Phrase>()
-  while repeats.pop(is_better) is some(repeat) {
-    count = repeat.word_count
-    phrases = cut_into_phrases(words.text(order[repeat.from], count))
+  while ranked.pop(is_better) is some(best) {
+    count = best.word_count
+    phrases = cut_into_phrases(words.text(order[best.from], count))
     codes = phrases.size * pieces.code_size(first_number + picked.size)
-    free = free_occurrences(order[repeat.from..repeat.to], count, is_covered)
+    free = free_occurrences(order[best.from..best.to], count, is_covered)
     headers = free.count(first => words.is_literal[first + count] and not is_covered[first + count])
     saved = free.sum(first => words.cost(first, count) - codes) - headers
     gain = saved - phrases.sum(phrase => packet.entry_size(phrase))
     if gain <= 0 { continue }
 
-    if repeats.peek() is some(next) and next.gain > gain {
-      repeats.push(Repeat { ..repeat, gain }, is_better)
+    if ranked.peek() is some(next) and next.gain > gain {
+      ranked.push(Recurrence { ..best, gain }, is_better)
     } else {
       for first in free { is_covered[first..first + count].fill(true) }
       picked.extend(phrases)
