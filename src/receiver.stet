@@ -18,20 +18,25 @@ pub type Receiver {
 
   // Each report's serial number and the SHA-256 of its text. The number alone won't do, since a
   // sender uses it again after it's restored from a backup.
-  digests: Set<(Size, [u8; 32])> = Set(),
+  arrivals: Set<(Size, [u8; 32])> = Set(),
 
-  // The reports that an earlier version recorded, by their CRC-32. None is added.
-  arrived: Set<(Size, u32)> = Set(),
+  // The reports that the first version recorded, by their CRC-32. None is added.
+  legacy_arrivals: Set<(Size, u32)> = Set(),
 
   highest_asked: Size = 0,  // the highest serial number in any query
 }
   claim every method { @book.additions.starts_with(old @book.additions) }
   // It never forgets a report, so none is counted twice.
   claim every method {
-    @arrived == old @arrived and every report in old @digests { @digests.has(report) }
+    @legacy_arrivals == old @legacy_arrivals
+      and every report in old @arrivals { @arrivals.has(report) }
   }
 
-pub Receiver is Bytes
+// Saved states have these fields under their old names.
+pub Receiver is Bytes {
+  arrivals as "digests"
+  legacy_arrivals as "arrived"
+}
 
 pub fn Receiver.new() -> Receiver { Receiver {} }
 
@@ -74,7 +79,7 @@ pub fn Receiver.decode(self, report: Report) -> List<u8> {
 }
 
 pub fn Receiver.has_arrived(self, serial: Size, text: [u8]) -> Bool {
-  @digests.has((serial, sha256.sha256(text))) or @arrived.has((serial, crc.crc32(0, text)))
+  @arrivals.has((serial, sha256.sha256(text))) or @legacy_arrivals.has((serial, crc.crc32(0, text)))
 }
 
 // Decodes a report and enters it in the ledger. Returns none if it has arrived before.
@@ -90,7 +95,7 @@ pub fn Receiver.receive(edit self, report: Report) -> List<u8>? {
   text = @decode(report)
   if @has_arrived(report.serial, text) { return none }
 
-  @digests.add((report.serial, sha256.sha256(text)))
+  @arrivals.add((report.serial, sha256.sha256(text)))
   index = Trie(@book.phrases(report.edition.number))
   @ledger.add_report(report, Search(index, text))
   text
@@ -98,7 +103,7 @@ pub fn Receiver.receive(edit self, report: Report) -> List<u8>? {
 
 // Whether it has recorded a report with this number, and with this digest or CRC.
 pub spec fn Receiver.knows(self, label: Label) -> Bool {
-  @arrived.has((label.serial, label.crc)) or any report in @digests {
+  @legacy_arrivals.has((label.serial, label.crc)) or any report in @arrivals {
     report.0 == label.serial and queries.short_digest(report.1) == label.digest
   }
 }
@@ -115,14 +120,14 @@ pub fn Receiver.answer(edit self, query: Query) -> Receipt {
 
   for label in query.labels { @highest_asked = max(@highest_asked, label.serial) }
 
-  known = Set.of(@digests.map(((serial, digest)) => (serial, queries.short_digest(digest))))
+  known = Set.of(@arrivals.map(((serial, digest)) => (serial, queries.short_digest(digest))))
   query.receipt(query.labels.map(label => {
-    known.has((label.serial, label.digest)) or @arrived.has((label.serial, label.crc))
+    known.has((label.serial, label.digest)) or @legacy_arrivals.has((label.serial, label.crc))
   }))
 }
 
 // The numbers under which no report has arrived, up to the highest that it has heard of.
 pub fn Receiver.missing(self) -> List<Span> {
-  serials = @digests.map(((serial, _)) => serial) + @arrived.map(((serial, _)) => serial)
+  serials = @arrivals.map(((serial, _)) => serial) + @legacy_arrivals.map(((serial, _)) => serial)
   spans.gaps(serials.sorted(), @highest_asked)
 }
