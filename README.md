@@ -138,12 +138,12 @@ right files, and that it's safe from crashes and from other commands, are only t
 
 - **Only acknowledged editions are used.** A new report is only posted in the edition that's saved
   as acknowledged. That only advances when an acknowledgment arrives with the edition's number and
-  fingerprint. `repeat --edition` only posts in that edition or an earlier one.
+  CRC-32. `repeat --edition` only posts in that edition or an earlier one.
 - **Reports arrive byte for byte.** The packet that `encode` writes spells exactly the file that it
   read. At an office that holds the same edition, however many more it has accepted since, `decode`
   prints exactly that text and `receive` writes it out, unless it's recorded as having arrived.
   Neither refuses the packet. That the two offices hold the same edition is proved below, unless
-  one is restored from a backup. Then it rests on a 32-bit fingerprint (see "After a restore").
+  one is restored from a backup. Then it rests on the edition's CRC-32 (see "After a restore").
 - **Editions are kept.** No command changes or drops an edition that it has loaded, and the bytes
   that are saved read back as the same office. A proposal or an acknowledgment is only posted after
   an edition with exactly the proposed phrases has been saved.
@@ -222,7 +222,7 @@ arrive late, twice or never, but aren't damaged:
   or a repeat in an earlier one.
 - Confirmed reports' copies are removed, and no others that the backlog lists.
 - Damaged and misaddressed packets, and those from another dictionary, are refused. This relies on
-  32-bit checksums and fingerprints. So are malformed ones whose checksum is right.
+  32-bit checksums. So are malformed ones whose checksum is right.
 - Which files `propose` studies, that `receive` goes through all of its packets, and the tables that
   are printed.
 - The files: each is written under the right name, no report replaces another, state survives kills,

@@ -2,6 +2,7 @@
 //
 // Their packets are in files of their own, so that a long backlog doesn't slow every command.
 import bytes { Bytes }
+import ./hashes
 import ./packet { Packet }
 import ./queries { Label, Query, Receipt }
 import ./refusal { Refusal }
@@ -57,7 +58,7 @@ pub spec fn Backlog.is_confirmed(self, serial: Size, receipt: Receipt) -> Bool {
 
 // `sent` is the report's packet.
 pub fn Backlog.keep(edit self, label: Label, sent: [u8]) -> Kept {
-  report = Kept { label, fingerprint: packet.fingerprint(sent) }
+  report = Kept { label, fingerprint: hashes.fingerprint(sent) }
   @kept.push(report)
   report
 }

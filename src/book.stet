@@ -34,12 +34,12 @@ pub fn Book.phrases(self, edition: Size) -> List<Phrase> {
 pub fn Book.stamp(self, edition: Size) -> Stamp {
   require edition <= @latest()
 
-  Stamp { number: edition, fingerprint: fingerprint(@additions[..edition]) }
+  Stamp { number: edition, crc: phrases_crc(@additions[..edition]) }
 }
 
 // The stamp that the next edition would have, if it added these phrases.
 pub fn Book.next_stamp(self, phrases: List<Phrase>) -> Stamp {
-  Stamp { number: @latest() + 1, fingerprint: fingerprint(@additions + [phrases]) }
+  Stamp { number: @latest() + 1, crc: phrases_crc(@additions + [phrases]) }
 }
 
 pub fn Book.has(self, stamp: Stamp) -> Bool {
@@ -63,7 +63,7 @@ pub spec fn Book.reads_same(self, first: Report, second: Report) -> Bool {
 }
 
 // No phrase is empty, so a size of 0 can mark the end of an edition.
-fn fingerprint(additions: [List<Phrase>]) -> u32 {
+fn phrases_crc(additions: [List<Phrase>]) -> u32 {
   var sum: u32 = 0
   for added in additions {
     for phrase in added { sum = crc.crc32(crc.crc32(sum, [u8(phrase.size)]), phrase) }

@@ -27,6 +27,6 @@ test "a stamp doesn't match other phrases, in that edition or an earlier one" {
 }
 
 // Both offices have to work out the same number, whichever versions they run.
-test "the fingerprint is the CRC-32 of the sizes and phrases" {
-  expect book_of(["a b", "c"]).stamp(2).fingerprint == crc.crc32(0, [1, 'a', 1, 'b', 0, 1, 'c', 0])
+test "an edition's CRC-32 is of the sizes and phrases" {
+  expect book_of(["a b", "c"]).stamp(2).crc == crc.crc32(0, [1, 'a', 1, 'b', 0, 1, 'c', 0])
 }

@@ -9,6 +9,7 @@ import io
 import ./backlog { Kept }
 import ./display { byte_count }
 import ./folder { Office }
+import ./hashes
 import ./packet { Proposal, Report, Stamp }
 import ./queries { Label, Query, Receipt }
 import ./refusal { Refusal }
@@ -60,7 +61,7 @@ pub fn encode(dir: Path, text: [u8]) -> Encoded {
       and last folder.save(_, now) returned _
       and now.backlog.holds(kept)
       and kept.label == Label.of(report.serial, text)
-      and kept.fingerprint == packet.fingerprint(bytes)
+      and kept.fingerprint == hashes.fingerprint(bytes)
   }
 
   _lock = folder.lock(dir)
@@ -99,7 +100,7 @@ pub fn repeat(dir: Path, serials: [Size], edition: Size?) -> Outcome {
       and last folder.read_copy(_, kept) returned some(original)
       and was.backlog.kept.has(kept)
       and kept.label.serial == serial
-      and kept.fingerprint == packet.fingerprint(original)
+      and kept.fingerprint == hashes.fingerprint(original)
       and match edition {
         none => sent == original
         some(number) =>

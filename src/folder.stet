@@ -8,6 +8,7 @@ import bytes { Bytes }
 import crc
 import io
 import ./backlog { Backlog, Kept }
+import ./hashes
 import ./packet { Packet, Route }
 import ./receiver { Receiver }
 import ./sender { Sender }
@@ -119,7 +120,7 @@ pub fn keep(dir: Path, report: Kept, sent: [u8]) {
 // Returns none if the copy is lost, damaged or unreadable.
 pub fn read_copy(dir: Path, report: Kept) -> List<u8>? {
   sent = io.read("{dir}/unconfirmed/{copy_name(report)}") catch _ { return none }
-  if packet.fingerprint(sent) == report.fingerprint { sent } else { none }
+  if hashes.fingerprint(sent) == report.fingerprint { sent } else { none }
 }
 
 // Puts a report's packet in the outbox again, and returns its name in the office's folder.

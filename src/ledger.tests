@@ -1,7 +1,7 @@
 import ./packet { Attempt, Stamp }
 import ./trie { Trie }
 
-const edition = Stamp { number: 1, fingerprint: 0 }
+const edition = Stamp { number: 1, crc: 0 }
 const flour: Phrase = "Flour ".bytes
 
 fn attempt(number: Attempt) -> Proposal { Proposal { edition, attempt: number, phrases: [flour] } }

@@ -1,7 +1,7 @@
 // The kinds of packet that cross the link. A proposal, an acknowledgment and a report are:
 //
-//     kind  edition number  edition fingerprint  body  checksum
-//     1     varint          4                    ...   4
+//     kind  edition number  edition CRC  body  checksum
+//     1     varint          4            ...   4
 //
 // A proposal's body is its attempt and then its phrases, each with its size in front. A report's is
 // its serial number and then its pieces. An acknowledgment has none.
@@ -10,13 +10,12 @@
 import crc
 import cursor
 import leb128
-import sha256
 import ./pieces { Malformed, Phrase, Piece }
 import ./queries { Query, Receipt }
 
-// Names an edition. The fingerprint tells it from one that has the same number and other phrases,
-// as after an office has been restored from a backup.
-pub data Stamp { number: Size, fingerprint: u32 }
+// Names an edition. The CRC-32 of its phrases tells it from one that has the same number and
+// others, as after an office has been restored from a backup.
+pub data Stamp { number: Size, crc: u32 }
 
 // Counts the times that a proposal has been sent, including this one, so that the other office
 // knows the cost of the copies that were lost.
@@ -27,11 +26,6 @@ pub data Proposal { edition: Stamp, attempt: Attempt, phrases: List<Phrase> }
 
 // The serial number tells a packet that arrives twice from two reports that say the same.
 pub data Report { edition: Stamp, serial: Size, pieces: List<Piece> }
-
-// Tells one packet from another. A CRC wouldn't, since each ends with its own.
-pub fn fingerprint(bytes: [u8]) -> u64 {
-  sha256.sha256(bytes).be64(0) else panic("a digest is longer")
-}
 
 pub type Packet =
   | proposal(Proposal)
@@ -185,14 +179,14 @@ fn read_packet(bytes: [u8]) -> Packet {
 // ## A stamp
 
 pub spec fn stamp_bytes(stamp: Stamp) -> List<u8> {
-  leb128.encoding(stamp.number) + big_endian_bytes(Int(stamp.fingerprint), 4)
+  leb128.encoding(stamp.number) + big_endian_bytes(Int(stamp.crc), 4)
 }
 
 fn put_stamp(edit out: List<u8>, stamp: Stamp) {
   claim out == old out + stamp_bytes(stamp)
 
   leb128.put(edit out, u64(stamp.number))
-  out.put_be32(stamp.fingerprint)
+  out.put_be32(stamp.crc)
 }
 
 fn read_stamp(edit input: cursor.Cursor) -> Stamp {
@@ -203,7 +197,7 @@ fn read_stamp(edit input: cursor.Cursor) -> Stamp {
   }
 
   number = input.varint_size()
-  Stamp { number, fingerprint: input.be32() }
+  Stamp { number, crc: input.be32() }
 }
 
 // ## Phrases

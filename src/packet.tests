@@ -2,7 +2,7 @@ import codec
 import ./queries { Label }
 
 const route = Route.between("aurora", "bergen")
-const stamp = Stamp { number: 2, fingerprint: 0x0a0b0c0d }
+const stamp = Stamp { number: 2, crc: 0x0a0b0c0d }
 
 fn samples() -> List<Packet> {
   query = Query { number: 3, labels: [Label.of(7, "x")] }

@@ -8,7 +8,7 @@ import crc
 import cursor
 import leb128
 import sha256
-import ./packet
+import ./hashes
 
 // Names a report by its number and its text, since a number is used again after a restore.
 pub data Label {
@@ -18,10 +18,8 @@ pub data Label {
 }
 
 pub fn Label.of(serial: Size, text: [u8]) -> Label {
-  Label { serial, digest: short_digest(sha256.sha256(text)), crc: crc.crc32(0, text) }
+  Label { serial, digest: hashes.short_digest(sha256.sha256(text)), crc: crc.crc32(0, text) }
 }
-
-pub fn short_digest(digest: [u8; 32]) -> u32 { digest.be32(0) else panic("a digest is longer") }
 
 pub data Query { number: Size, labels: List<Label> }
 
@@ -29,7 +27,7 @@ pub data Query { number: Size, labels: List<Label> }
 pub fn Query.fingerprint(self) -> u64 {
   var out = List<u8>()
   put_query(edit out, self)
-  packet.fingerprint(out)
+  hashes.fingerprint(out)
 }
 
 // `flags` has a bit for each of the query's labels, lowest first, which is set if it has arrived.

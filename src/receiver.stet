@@ -3,6 +3,7 @@ import bytes { Bytes }
 import crc
 import sha256
 import ./book { Book }
+import ./hashes
 import ./ledger { Ledger }
 import ./packet { Proposal, Report, Stamp }
 import ./pieces
@@ -104,7 +105,7 @@ pub fn Receiver.receive(edit self, report: Report) -> List<u8>? {
 // Whether it has recorded a report with this number, and with this digest or CRC.
 pub spec fn Receiver.knows(self, label: Label) -> Bool {
   @legacy_arrivals.has((label.serial, label.crc)) or any report in @arrivals {
-    report.0 == label.serial and queries.short_digest(report.1) == label.digest
+    report.0 == label.serial and hashes.short_digest(report.1) == label.digest
   }
 }
 
@@ -120,7 +121,7 @@ pub fn Receiver.answer(edit self, query: Query) -> Receipt {
 
   for label in query.labels { @highest_asked = max(@highest_asked, label.serial) }
 
-  known = Set.of(@arrivals.map(((serial, digest)) => (serial, queries.short_digest(digest))))
+  known = Set.of(@arrivals.map(((serial, digest)) => (serial, hashes.short_digest(digest))))
   query.receipt(query.labels.map(label => {
     known.has((label.serial, label.digest)) or @legacy_arrivals.has((label.serial, label.crc))
   }))

@@ -38,10 +38,9 @@ test "an acknowledgment of something else is refused" {
   var sender = Sender()
   edition = sender.propose_or_panic(supply_reports(5)).edition
   expect sender.acknowledge(Stamp { ..edition, number: 2 }) fails Refusal.never_proposed(2)
-  expect sender.acknowledge(Stamp {
-    ..edition,
-    fingerprint: ~edition.fingerprint,
-  }) fails Refusal.different_edition(1)
+  expect sender.acknowledge(Stamp { ..edition, crc: ~edition.crc }) fails Refusal.different_edition(
+    1
+  )
 
   expect sender.acknowledged == 0
 }
