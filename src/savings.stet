@@ -3,6 +3,7 @@
 import bytes { Bytes }
 import ./pieces { Phrase, Piece }
 import ./search { Search }
+import ./sweep
 
 pub data Account { uses: Int = 0, saved: Int = 0 }
 
@@ -29,7 +30,7 @@ pub fn Tally.add(edit self, report: [Piece], search: Search) {
   used = savings_over_literals(report, search.trie.phrases)
   if used.is_empty() { return }
 
-  sizes = search.sizes()
+  sizes = sweep.sizes(search)
   sent_size = report.sum(piece => piece.size())
   for number, gross in used {
     edit account = @accounts.get_or_insert(number, Account {})

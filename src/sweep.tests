@@ -1,10 +1,11 @@
 import random
 import ./model { Chunks, Sentence, Unused, dictionary_of, joined, least_size }
 import ./pieces { Phrase }
+import ./trie { Trie }
 
 // The phrases before `first` aren't in the text.
 fn expect_exact_sizes(phrases: [Phrase], text: [u8], first: Size = 0) {
-  found = Search(Trie(phrases), text).sizes()
+  found = sizes(Search(Trie(phrases), text))
   expect found.least == least_size(phrases, text)
   for number in first..phrases.size {
     expect found.without(number) == least_size(phrases, text, number)
@@ -13,7 +14,7 @@ fn expect_exact_sizes(phrases: [Phrase], text: [u8], first: Size = 0) {
 
 test "a phrase is missed less where others can stand in" {
   phrases: List<Phrase> = ["main ".bytes, "engine".bytes, "main engine".bytes, "galley".bytes]
-  found = Search(Trie(phrases), "main engine, galley").sizes()
+  found = sizes(Search(Trie(phrases), "main engine, galley"))
   expect found.least == 5
   expect List.filled_by(4, number => found.without(number)) == [5, 5, 6, 10]
 }
@@ -53,7 +54,7 @@ test "a phrase that's only worth using at the start of a text is only missed the
 }
 
 test "a literal that takes a phrase's place may need a three-byte header" {
-  found = Search(Trie(["abc".bytes]), concat([".".repeat(8191), "abc"])).sizes()
+  found = sizes(Search(Trie(["abc".bytes]), concat([".".repeat(8191), "abc"])))
   expect (found.least, found.without(0)) == (2 + 8191 + 1, 3 + 8194)
 }
 
