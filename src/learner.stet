@@ -3,7 +3,6 @@ import ./packet
 import ./pieces { Phrase }
 import ./recurrences
 import ./savings { Account, Tally }
-import ./search { Search }
 import ./splitter
 import ./trie { Trie }
 
@@ -12,13 +11,8 @@ const max_searches = 6
 
 // What each phrase would have saved on these reports, with `added` numbered after `known`.
 pub fn estimate(known: [Phrase], added: [Phrase], reports: [List<u8>]) -> Tally {
-  index = Trie(known + added)
   var tally = Tally()
-  for report in reports {
-    search = Search(index, report)
-    tally.add(splitter.split(search), search)
-  }
-
+  splitter.split_each(known + added, reports, (split, search) => tally.add(split, search))
   tally
 }
 
@@ -28,8 +22,9 @@ pub fn saving(known: [Phrase], added: [Phrase], reports: [List<u8>]) -> Int {
 }
 
 fn encoded_size(phrases: [Phrase], reports: [List<u8>]) -> Int {
-  index = Trie(phrases)
-  reports.sum(report => splitter.split(Search(index, report)).sum(piece => piece.size()))
+  var size = 0
+  splitter.split_each(phrases, reports, (split, _) => size += split.sum(piece => piece.size()))
+  size
 }
 
 // Whether each of `added`, numbered after the `known` phrases, saves more than it costs to send.
@@ -75,15 +70,13 @@ fn find_candidates(known: [Phrase], reports: [List<u8>]) -> List<Phrase> {
 
 // The stretches of these texts that are left between the uses of the fresh phrases.
 fn scraps(known: [Phrase], fresh: [Phrase], texts: [List<u8>]) -> List<List<u8>> {
-  index = Trie(known + fresh)
   var found = List<List<u8>>()
-  for text in texts {
-    split = splitter.split(Search(index, text))
+  splitter.split_each(known + fresh, texts, (split, _) => {
     for stretch in split.split_where(piece => piece is :phrase(number) and number >= known.size) {
       if stretch.is_empty() { continue }
       found.push(pieces.expand(stretch, known) else panic("no fresh phrase is left in it"))
     }
-  }
+  })
 
   found
 }

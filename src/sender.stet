@@ -122,28 +122,38 @@ pub fn Sender.acknowledge(edit self, edition: Stamp) {
   @acknowledged = max(@acknowledged, edition.number)
 }
 
-pub fn Sender.encode(edit self, text: [u8]) -> Report {
-  claim result.edition == @book.stamp(@acknowledged)
-  claim pieces.spells(result.pieces, @book.phrases(@acknowledged), text)
-  claim @book.additions == old @book.additions
-
-  index = Trie(@book.phrases(@acknowledged))
-  search = Search(index, text)
-  report = Report {
-    edition: @book.stamp(@acknowledged),
-    serial: @ledger.report_count + 1,
-    pieces: splitter.split(search),
-  }
-
-  @ledger.add_report(report, search)
-  report
-}
-
 // An edition with its phrases indexed, which takes too long to do for each of many reports.
 pub data Edition { stamp: Stamp, index: Trie }
 
 pub spec fn Edition.is_of(self, book: Book) -> Bool {
   book.has(@stamp) and @index.phrases == book.phrases(@stamp.number)
+}
+
+fn Edition.of(book: Book, number: Size) -> Edition {
+  require number <= book.latest()
+  claim result.stamp == book.stamp(number) and result.is_of(book)
+
+  Edition { stamp: book.stamp(number), index: Trie(book.phrases(number)) }
+}
+
+// Returns the cheapest report of this text, and the search that found it, which a ledger needs.
+fn Edition.write(self, serial: Size, text: [u8]) -> (Report, Search) {
+  claim result.0.edition == @stamp and result.0.serial == serial
+  claim pieces.spells(result.0.pieces, @index.phrases, text)
+
+  search = Search(@index, text)
+  (Report { edition: @stamp, serial, pieces: splitter.split(search) }, search)
+}
+
+pub fn Sender.encode(edit self, text: [u8]) -> Report {
+  claim result.edition == @book.stamp(@acknowledged)
+  claim pieces.spells(result.pieces, @book.phrases(@acknowledged), text)
+  claim @book.additions == old @book.additions
+
+  edition = Edition.of(@book, @acknowledged)
+  (report, search) = edition.write(@ledger.report_count + 1, text)
+  @ledger.add_report(report, search)
+  report
 }
 
 // Any edition up to the acknowledged one will do, since each was acknowledged before the next.
@@ -152,7 +162,7 @@ pub fn Sender.acknowledged_edition(self, number: Size) -> Edition {
   claim if succeeds { result.stamp.number == number and result.is_of(@book) }
 
   if number > @acknowledged { fail Refusal.awaiting_acknowledgment(number) }
-  Edition { stamp: @book.stamp(number), index: Trie(@book.phrases(number)) }
+  Edition.of(@book, number)
 }
 
 // Writes one of its own reports again, with the same number and text. The ledger already has it.
@@ -164,9 +174,5 @@ pub fn Sender.rewrite(self, report: Report, edition: Edition) -> Report {
 
   text = pieces.expand(report.pieces, @book.phrases(report.edition.number))
     else panic("a report only uses its edition's phrases")
-  Report {
-    edition: edition.stamp,
-    serial: report.serial,
-    pieces: splitter.split(Search(edition.index, text)),
-  }
+  edition.write(report.serial, text).0
 }

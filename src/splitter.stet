@@ -1,6 +1,7 @@
 // Splits a text into the mix of phrase numbers and literal text that takes the fewest bytes.
-import ./pieces { Piece }
+import ./pieces { Phrase, Piece }
 import ./search { Search }
+import ./trie { Trie }
 
 pub fn split(search: Search) -> List<Piece> {
   claim pieces.spells(result, search.trie.phrases, search.text)
@@ -28,4 +29,13 @@ pub fn split(search: Search) -> List<Piece> {
   }
 
   found
+}
+
+// Splits each text with these phrases, and passes on its pieces and the search that found them.
+pub fn split_each(phrases: [Phrase], texts: [List<u8>], visit: fn([Piece], Search)) {
+  index = Trie(phrases)
+  for text in texts {
+    search = Search(index, text)
+    visit(split(search), search)
+  }
 }
