@@ -1,4 +1,7 @@
 // The command line: it reads the files that are named, runs a command and reports how that went.
+//
+// The claims about the whole program have to be in this file. They follow `main`, under the
+// headings that README.md gives them.
 import cli
 import io
 import ./commands { Encoded, MayBeMade }
@@ -6,137 +9,6 @@ import ./folder
 import ./packet
 import ./refusal { Refusal }
 import ./sender
-
-// The other office only hears of an edition, in a proposal or an acknowledgment, once it's saved
-// with the very phrases that are proposed.
-claim before folder.post(_, _, sent) {
-  match sent {
-    :proposal(proposal) =>
-      last folder.save(_, saved) returned _ and saved.sender.book.holds(proposal)
-    :acknowledgment(edition) => last folder.save(_, saved) returned _
-      and last packet.decode(_, _) returned some(:proposal(heard))
-      and edition == heard.edition
-      and saved.receiver.book.holds(heard)
-    :report(_) | :query(_) | :receipt(_) => true
-  }
-}
-
-// The sender only saves a new edition if it pays for itself on the reports that were read.
-claim before folder.save(_, now) {
-  last folder.load(_) returned was
-    and (now.sender.book.additions == was.sender.book.additions
-      or (last read_distinct(_) returned reports
-        and sender.adds_paying_edition(was.sender.book, now.sender.book, reports)))
-}
-
-// No new report is sent in any edition but the acknowledged one. For repeats, see `repeat`.
-claim before folder.post(_, office, sent) {
-  if sent is :report(report) { report.edition.number == office.sender.acknowledged }
-}
-
-// A posted report spells the file that was read, in the edition that's saved as acknowledged.
-claim before folder.post(_, _, sent) {
-  if sent is :report(report) {
-    last read_input(_) returned text
-      and last folder.load(_) returned was
-      and report.edition.number == was.sender.acknowledged
-      and was.sender.book.reads(report, text)
-  }
-}
-
-// A delivered text is what the packet spells, in the saved edition that it names, and is new.
-claim before folder.deliver(_, serial, text) {
-  last packet.decode(_, _) returned some(:report(report))
-    and last folder.load(_) returned was
-    and serial == report.serial
-    and was.receiver.book.reads(report, text)
-    and not was.receiver.has_arrived(serial, text)
-}
-
-// Packets go to the peer that's saved, and are only taken from it. The only other packets that
-// are read are the office's own kept copies.
-claim before folder.post(_, office, _) {
-  last folder.load(_) returned was and office.name == was.name and office.peer == was.peer
-}
-
-claim before packet.decode(bytes, route) {
-  last folder.load(_) returned was
-    and (route == was.incoming()
-      or (last folder.read_copy(_, _) returned some(kept) and bytes == kept))
-}
-
-// An edition only counts as acknowledged because of a packet that says so.
-claim before sender.Sender.acknowledge(_, edition) {
-  last packet.decode(_, _) returned some(:acknowledgment(heard)) and heard == edition
-}
-
-// Nor can a command get around that by saving another sender.
-claim before folder.save(_, now) {
-  last folder.load(_) returned was
-    and (now.sender.acknowledged == was.sender.acknowledged
-      or (last packet.decode(_, _) returned some(:acknowledgment(heard))
-        and was.sender.book.has(heard)
-        and was.sender.acknowledged < heard.number == now.sender.acknowledged))
-}
-
-// No command changes or drops an edition that's saved.
-claim before folder.save(_, now) {
-  last folder.load(_) returned was
-    and now.sender.book.additions.starts_with(was.sender.book.additions)
-    and now.receiver.book.additions.starts_with(was.receiver.book.additions)
-}
-
-// A report is only posted once a copy of its packet is on disk.
-claim before folder.post(_, office, sent) {
-  if sent is :report(_) {
-    last folder.keep(_, _, kept) returned _
-      and packet.is_sealed(kept, packet.packet_bytes(sent), office.outgoing())
-  }
-}
-
-// A report only leaves the backlog because of a receipt that confirms it.
-claim before folder.save(_, now) {
-  last folder.load(_) returned was and every report in was.backlog.kept {
-    now.backlog.holds(report)
-      or (last packet.decode(_, _) returned some(:receipt(receipt))
-        and was.backlog.is_confirmed(report.label.serial, receipt))
-  }
-}
-
-// Copies are only dropped by the backlog that's saved.
-claim before folder.drop_copies(_, backlog) {
-  last folder.save(_, saved) returned _ and backlog == saved.backlog
-}
-
-// A receipt is only posted once the arrivals that it reports are saved.
-claim before folder.post(_, _, sent) {
-  if sent is :receipt(receipt) {
-    last folder.save(_, saved) returned _
-      and last packet.decode(_, _) returned some(:query(query))
-      and saved.receiver.is_answer(receipt, query)
-  }
-}
-
-// Nothing is delivered after a receipt is posted, so a receipt can't miss a report of the same run.
-claim before folder.deliver(_, _, _) {
-  every folder.post(_, _, sent) returned _ { sent is not :receipt(_) }
-}
-
-// What `repeat` claims is true of every repeat, and no other command reads a kept copy.
-claim never uses folder.repost except [commands.repeat]
-claim never uses folder.read_copy except [commands.repeat]
-
-claim never uses files except [
-  files.read,
-  folder.create,
-  folder.lock,
-  folder.save,
-  folder.post,
-  folder.deliver,
-  folder.keep,
-  folder.repost,
-  folder.drop_copies,
-]
 
 // Shortens reports between two offices, with phrases that both have agreed on.
 data Options {
@@ -326,3 +198,165 @@ fn main() -> u8 {
     }
   }
 }
+
+// ## Only acknowledged editions are used
+//
+// See also commands.repeat.
+
+// No new report is sent in any edition but the acknowledged one. This is about the office that the
+// command holds as it posts, and "A posted report spells…" below is about the one that it loaded,
+// so neither covers the other.
+claim before folder.post(_, office, sent) {
+  if sent is :report(report) { report.edition.number == office.sender.acknowledged }
+}
+
+// An edition only counts as acknowledged because of a packet that says so.
+claim before sender.Sender.acknowledge(_, edition) {
+  last packet.decode(_, _) returned some(:acknowledgment(heard)) and heard == edition
+}
+
+// Nor can a command get around that by saving another sender.
+claim before folder.save(_, now) {
+  last folder.load(_) returned was
+    and (now.sender.acknowledged == was.sender.acknowledged
+      or (last packet.decode(_, _) returned some(:acknowledgment(heard))
+        and was.sender.book.has(heard)
+        and was.sender.acknowledged < heard.number == now.sender.acknowledged))
+}
+
+// ## Reports arrive byte for byte
+//
+// See also run, commands.receive, commands.decode and src/link.
+
+// A posted report spells the file that was read, in the edition that's saved as acknowledged.
+claim before folder.post(_, _, sent) {
+  if sent is :report(report) {
+    last read_input(_) returned text
+      and last folder.load(_) returned was
+      and report.edition.number == was.sender.acknowledged
+      and was.sender.book.reads(report, text)
+  }
+}
+
+// A delivered text is what the packet spells, in the saved edition that it names, and is new.
+claim before folder.deliver(_, serial, text) {
+  last packet.decode(_, _) returned some(:report(report))
+    and last folder.load(_) returned was
+    and serial == report.serial
+    and was.receiver.book.reads(report, text)
+    and not was.receiver.has_arrived(serial, text)
+}
+
+// ## Editions are kept
+//
+// See also folder.load and folder.save.
+
+// No command changes or drops an edition that's saved.
+claim before folder.save(_, now) {
+  last folder.load(_) returned was
+    and now.sender.book.additions.starts_with(was.sender.book.additions)
+    and now.receiver.book.additions.starts_with(was.receiver.book.additions)
+}
+
+// The other office only hears of an edition, in a proposal or an acknowledgment, once it's saved
+// with the very phrases that are proposed.
+claim before folder.post(_, _, sent) {
+  match sent {
+    :proposal(proposal) =>
+      last folder.save(_, saved) returned _ and saved.sender.book.holds(proposal)
+    :acknowledgment(edition) => last folder.save(_, saved) returned _
+      and last packet.decode(_, _) returned some(:proposal(heard))
+      and edition == heard.edition
+      and saved.receiver.book.holds(heard)
+    :report(_) | :query(_) | :receipt(_) => true
+  }
+}
+
+// ## A new edition pays for itself
+
+// The sender only saves a new edition if it pays for itself on the reports that were read.
+claim before folder.save(_, now) {
+  last folder.load(_) returned was
+    and (now.sender.book.additions == was.sender.book.additions
+      or (last read_distinct(_) returned reports
+        and sender.adds_paying_edition(was.sender.book, now.sender.book, reports)))
+}
+
+// ## A refused packet changes nothing
+//
+// See also commands.receive, commands.decode and packet.decode.
+
+// Packets go to the peer that's saved, and are only taken from it. The only other packets that
+// are read are the office's own kept copies.
+claim before folder.post(_, office, _) {
+  last folder.load(_) returned was and office.name == was.name and office.peer == was.peer
+}
+
+claim before packet.decode(bytes, route) {
+  last folder.load(_) returned was
+    and (route == was.incoming()
+      or (last folder.read_copy(_, _) returned some(kept) and bytes == kept))
+}
+
+// ## A report stays unconfirmed until a receipt confirms it
+//
+// See also commands.encode and Backlog.settle.
+
+// A report is only posted once a copy of its packet is on disk.
+claim before folder.post(_, office, sent) {
+  if sent is :report(_) {
+    last folder.keep(_, _, kept) returned _
+      and packet.is_sealed(kept, packet.packet_bytes(sent), office.outgoing())
+  }
+}
+
+// A report only leaves the backlog because of a receipt that confirms it.
+claim before folder.save(_, now) {
+  last folder.load(_) returned was and every report in was.backlog.kept {
+    now.backlog.holds(report)
+      or (last packet.decode(_, _) returned some(:receipt(receipt))
+        and was.backlog.is_confirmed(report.label.serial, receipt))
+  }
+}
+
+// Copies are only dropped by the backlog that's saved.
+claim before folder.drop_copies(_, backlog) {
+  last folder.save(_, saved) returned _ and backlog == saved.backlog
+}
+
+// ## A receipt says what the receiver has recorded
+
+// A receipt is only posted once the arrivals that it reports are saved.
+claim before folder.post(_, _, sent) {
+  if sent is :receipt(receipt) {
+    last folder.save(_, saved) returned _
+      and last packet.decode(_, _) returned some(:query(query))
+      and saved.receiver.is_answer(receipt, query)
+  }
+}
+
+// ## A receipt comes after the reports in its batch
+
+// Nothing is delivered after a receipt is posted, so a receipt can't miss a report of the same run.
+claim before folder.deliver(_, _, _) {
+  every folder.post(_, _, sent) returned _ { sent is not :receipt(_) }
+}
+
+// ## No command gets around these claims
+
+// What `repeat` claims is true of every repeat, and no other command reads a kept copy.
+claim never uses folder.repost except [commands.repeat]
+claim never uses folder.read_copy except [commands.repeat]
+
+// These are the only ways to change a file.
+claim never uses files except [
+  files.read,
+  folder.create,
+  folder.lock,
+  folder.save,
+  folder.post,
+  folder.deliver,
+  folder.keep,
+  folder.repost,
+  folder.drop_copies,
+]
