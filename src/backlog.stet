@@ -121,7 +121,6 @@ pub fn Backlog.select(self, serials: [Size]) -> List<Kept> {
 
 // Records that these reports have been posted again, in packets of this size altogether.
 pub fn Backlog.add_repeats(edit self, serials: Set<Size>, size: Int) {
-  claim every report in old @kept { @holds(report) }
   claim @keeps_same(old self)
 
   @bytes_sent += size
