@@ -1,5 +1,5 @@
 // A backlog and a receiver, joined by a link that loses, repeats and reorders their packets,
-// against a model that's written from the ticket's words. The model knows whole texts, and no
+// against a model that's written from the rules in NOTES.md. The model knows whole texts, and no
 // checksums.
 import ./book { Book }
 import ./packet { Report }

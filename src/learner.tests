@@ -1,6 +1,6 @@
 import random
 import ./model { least_size, spared_by }
-import ./samples { repair_reports, supply_report, supply_reports }
+import ./samples { Word, repair_reports, supply_report, supply_reports, texts_of }
 
 test "what's learned shrinks a report that wasn't studied to under a fifth" {
   added = study([], supply_reports(20)).added
@@ -30,17 +30,6 @@ test "known phrases aren't learned again, and new wording is" {
 test "boilerplate that's longer than a phrase is all learned" {
   notice = List.filled_by(300, n => "clause{n}").join(" ").into_bytes()
   expect encoded_size(study([], [notice, notice, notice]).added, [notice]) < 30
-}
-
-table Word | text: Str {
-  pump     | "pump "
-  valve    | "valve "
-  leak     | "leak\n"
-  one      | "1"
-}
-
-fn texts_of(sentences: [List<Word>]) -> List<List<u8>> {
-  sentences.map(sentence => sentence.map(word => word.text).join("").into_bytes())
 }
 
 test "a first dictionary saves more than its entries cost" (sentences: List<List<Word>>) {

@@ -21,12 +21,15 @@ pub fn least_size(phrases: [Phrase], text: [u8], without: Int? = none) -> Int {
   least[text.size]
 }
 
-// With few chunks, phrases often match and overlap. `filler` reaches the longer literal header.
+// A few of these reach the longer literal header.
+pub const filler = "0123456789012345678901234567890"
+
+// With few chunks, phrases often match and overlap.
 pub table Chunk | text: Str {
   a             | "a"
   b             | "b"
   ab            | "abab"
-  filler        | "0123456789012345678901234567890"
+  filler        | filler
 }
 
 pub type Chunks = List<Chunk> where 1 <= it.size <= 4

@@ -1,3 +1,5 @@
+import ./samples { Word }
+
 fn picks(texts: [Str], known: [Str] = []) -> List<Text> {
   index = Trie(known.map(phrase => Phrase(copy phrase.bytes)))
   picked = pick_phrases(texts.map(text => copy text.bytes), index, known.size)
@@ -58,12 +60,6 @@ test "a long run of known phrases is cut between words" {
   report = known.join("")
   expect picks(List.filled(30, report[..]), known.map(word => word[..]))
     == [known[..36].join(""), known[36..].join("")]
-}
-
-table Word | text: Str {
-  pump     | "pump "
-  valve    | "valve "
-  leak     | "leak\n"
 }
 
 test "each pick is new, and occurs at least twice" (sentences: List<List<Word>>) {

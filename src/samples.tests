@@ -30,3 +30,15 @@ pub fn repair_report(day: Int) -> List<u8> {
 pub fn supply_reports(count: Size) -> List<List<u8>> { List.filled_by(count, supply_report) }
 
 pub fn repair_reports(count: Size) -> List<List<u8>> { List.filled_by(count, repair_report) }
+
+// With few words, generated sentences often share some wording.
+pub table Word | text: Str {
+  pump         | "pump "
+  valve        | "valve "
+  leak         | "leak\n"
+  one          | "1"
+}
+
+pub fn texts_of(sentences: [List<Word>]) -> List<List<u8>> {
+  sentences.map(sentence => sentence.map(word => word.text).join("").into_bytes())
+}

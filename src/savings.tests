@@ -1,5 +1,5 @@
 import ./model { Chunks, Sentence, Unused, dictionary_of, joined, least_size, spared_by }
-import ./splitter
+import ./splitter { sent_size }
 import ./trie { Trie }
 
 const phrases: List<Phrase> = ["Flour ".bytes, " kg".bytes, "kg Fl".bytes]
@@ -21,17 +21,12 @@ test "a long number and a long header each cost a byte more" {
   expect tally.account(64) == Account { uses: 1, saved: 6 - 2 - 2 }
 }
 
-table Chunk | text: Str {
-  flour     | "Flour "
-  unit      | " kg"
-  space     | " "
-  filler    | "0123456789012345678901234567890"
-}
-
-fn sent_size(dictionary: [Phrase], text: [u8]) -> Int {
-  var out = List<u8>()
-  pieces.put_all(edit out, splitter.split(Search(Trie(dictionary), text)))
-  out.size
+// Sequences of these give every phrase above, and make the third overlap the other two.
+table OrderPart | text: Str {
+  flour         | "Flour "
+  unit          | " kg"
+  space         | " "
+  filler        | model.filler
 }
 
 fn tally_of(dictionary: [Phrase], text: [u8]) -> Tally {
@@ -41,8 +36,8 @@ fn tally_of(dictionary: [Phrase], text: [u8]) -> Tally {
   tally
 }
 
-test "phrases are never credited with more than the link was spared" (chunks: List<Chunk>) {
-  text = chunks.map(chunk => chunk.text).join("")
+test "phrases are never credited with more than the link was spared" (parts: List<OrderPart>) {
+  text = parts.map(part => part.text).join("")
   dictionary = phrases[..each(2, 3)]
   credited = tally_of(dictionary, text).accounts.values().sum(account => account.saved)
   spared = sent_size([], text) - sent_size(dictionary, text)

@@ -1,14 +1,14 @@
 import ./model { Chunks, Sentence, Unused, dictionary_of, joined, least_size }
 import ./pieces { Phrase }
-import ./trie { Trie }
 
 fn split_with(phrases: [Str], text: Str) -> List<Piece> {
   split(Search(Trie(phrases.map(phrase => Phrase(copy phrase.bytes))), text))
 }
 
-fn sent_size(found: [Piece]) -> Int {
+// The bytes that the text's pieces take on the link.
+pub fn sent_size(phrases: [Phrase], text: [u8]) -> Int {
   var out = List<u8>()
-  pieces.put_all(edit out, found)
+  pieces.put_all(edit out, split(Search(Trie(phrases), text)))
   out.size
 }
 
@@ -29,5 +29,5 @@ test "no split is cheaper" (unused: Unused, dictionary: List<Chunks>, sentence: 
   text = joined(sentence)
   found = split(Search(Trie(phrases), text))
   expect pieces.expand(found, phrases) == text
-  expect sent_size(found) == least_size(phrases, text)
+  expect sent_size(phrases, text) == least_size(phrases, text)
 }
