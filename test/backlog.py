@@ -1,19 +1,14 @@
 #!/usr/bin/env python3
 """Recovers a long backlog with the built program, and checks the space and bytes that it takes."""
-import os
 import random
 import shutil
-import subprocess
 from pathlib import Path
+
+from offices import make_offices, run
 
 COUNT = 1100
 
 rng = random.Random(1)
-
-
-def run(*arguments, stdin=b""):
-    command = [os.environ["PROGRAM"], *map(str, arguments)]
-    return subprocess.run(command, input=stdin, stdout=subprocess.PIPE, check=True).stdout.decode()
 
 
 def packets(serials):
@@ -25,11 +20,10 @@ def ask(number, count):
     query, receipt = Path(f"ship/outbox/query-{number}.pkt"), Path(f"shore/outbox/receipt-{number}.pkt")
     printed = run("ship", "query") + run("shore", "receive", query) + run("ship", "receive", receipt)
     assert query.stat().st_size + receipt.stat().st_size <= 40 + 14 * count
-    return printed.splitlines()
+    return printed.decode().splitlines()
 
 
-run("ship", "init", "--name", "aurora", "--peer", "bergen")
-run("shore", "init", "--name", "bergen", "--peer", "aurora")
+make_offices()
 texts = {serial: rng.randbytes(5_000_000 if serial == 1 else 500) for serial in range(1, COUNT + 1)}
 for text in texts.values():
     run("ship", "encode", "-", stdin=text)
@@ -45,9 +39,9 @@ assert ask(1, COUNT) == ["query 1 asks about 1,100 reports: send outbox/query-1.
                          "query 1, 1,000 of 1,100 arrived: send outbox/receipt-1.pkt",
                          "receipt 1: 1,000 newly confirmed, 100 missing"]
 for office in ("ship", "shore"):
-    assert "\nMissing: 1, 1002-1100\n" in run(office, "status")
+    assert b"\nMissing: 1, 1002-1100\n" in run(office, "status")
 
-assert run("ship", "repeat").endswith("report 1100 again, 514 bytes: send outbox/report-1100.pkt\n")
+assert run("ship", "repeat").endswith(b"report 1100 again, 514 bytes: send outbox/report-1100.pkt\n")
 assert [packet.read_bytes() for packet in packets(lost)] == originals
 run("shore", "receive", *packets(lost))
 assert all(Path(f"shore/inbox/report-{serial}.txt").read_bytes() == texts[serial] for serial in texts)

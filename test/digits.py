@@ -5,27 +5,16 @@ Packed readings can be cut into phrases at any of several offsets, for about the
 makes it hard to work out what each phrase has saved.
 """
 import hashlib
-import os
 import random
-import resource
 import shutil
 import string
-import subprocess
 from pathlib import Path
+
+from offices import agree, make_offices, run, seconds_to
 
 MAX_SLOWDOWN = 20  # A ratio of processor times, so that a slow or busy machine doesn't matter.
 
 rng = random.Random(2)
-
-
-def run(*arguments):
-    return subprocess.run([os.environ["PROGRAM"], *arguments], stdout=subprocess.PIPE, check=True).stdout
-
-
-def seconds_to_run(*arguments):
-    before = resource.getrusage(resource.RUSAGE_CHILDREN).ru_utime
-    run(*arguments)
-    return resource.getrusage(resource.RUSAGE_CHILDREN).ru_utime - before
 
 
 def in_lines(readings):
@@ -34,19 +23,16 @@ def in_lines(readings):
 
 def slowdown(name, past, readings):
     """Learns from the past readings, and then sends the others packed, as report 1."""
-    ship, shore, report = f"{name}/ship", f"{name}/shore", Path(f"{name}.txt")
-    run(ship, "init", "--name", "aurora", "--peer", "bergen")
-    run(shore, "init", "--name", "bergen", "--peer", "aurora")
+    ship, shore = make_offices(name)
+    report = Path(f"{name}.txt")
     report.write_text(in_lines(past))
-    run(ship, "propose", report)
-    run(shore, "receive", f"{ship}/outbox/proposal-1.pkt")
-    run(ship, "receive", f"{shore}/outbox/ack-1.pkt")
+    assert agree(ship, shore, report) == 1, name
 
     report.write_text(in_lines(readings))
-    spaced = seconds_to_run(shutil.copytree(ship, f"{name}/spare"), "encode", report)
+    spaced = seconds_to(run, shutil.copytree(ship, f"{name}/spare"), "encode", report)
     report.write_text("".join(readings))
-    sending = seconds_to_run(ship, "encode", report)
-    receiving = seconds_to_run(shore, "receive", f"{ship}/outbox/report-1.pkt")
+    sending = seconds_to(run, ship, "encode", report)
+    receiving = seconds_to(run, shore, "receive", f"{ship}/outbox/report-1.pkt")
     assert Path(f"{shore}/inbox/report-1.txt").read_bytes() == report.read_bytes(), name
     return max(sending, receiving) / spaced
 

@@ -1,30 +1,21 @@
 #!/usr/bin/env python3
 """Learns a year of reports whose wording never changes, with the built program."""
-import os
-import subprocess
 from pathlib import Path
+
+from offices import agree, make_offices, run
 
 SAMPLES = Path(__file__).resolve().parent.parent / "samples"
 
 
-def run(*arguments):
-    command = [os.environ["PROGRAM"], *map(str, arguments)]
-    return subprocess.run(command, stdout=subprocess.PIPE, check=True).stdout
-
-
 def size_of_day_200(name, heading, wording, earlier=None):
     """The bytes in that day's packet, after two chances to propose from the year's reports."""
-    ship, shore = Path(name, "ship"), Path(name, "shore")
-    run(ship, "init", "--name", "aurora", "--peer", "bergen")
-    run(shore, "init", "--name", "bergen", "--peer", "aurora")
+    ship, shore = make_offices(name)
     days = {day: Path(name, f"day{day}.txt") for day in range(1, 366)}
     for day, path in days.items():
         path.write_text(f"{heading} {day}\n{wording}")
 
     for reports in ([[earlier]] if earlier else []) + [days.values()] * 2:
-        run(ship, "propose", *reports)
-        run(shore, "receive", *ship.glob("outbox/proposal-*"))
-        run(ship, "receive", *shore.glob("outbox/ack-*"))
+        assert agree(ship, shore, *reports) >= 1, name
 
     run(ship, "encode", days[200])
     run(shore, "receive", ship / "outbox/report-1.pkt")

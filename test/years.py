@@ -1,10 +1,10 @@
 #!/usr/bin/env python3
 """Learns from five years of daily reports, and then sends new ones with the built program."""
-import os
 import random
 import shutil
-import subprocess
 from pathlib import Path
+
+from offices import agree, make_offices, run
 
 rng = random.Random(1)
 ITEMS = [f"{kind} {item}" for kind in ("Fresh", "Frozen", "Dried", "Tinned", "Organic")
@@ -18,20 +18,12 @@ def report(day):
     return f"DAILY SUPPLY REPORT {day}\n{'-' * 60}\n{''.join(rows)}".encode()
 
 
-def run(*arguments, stdin=b""):
-    command = [os.environ["PROGRAM"], *map(str, arguments)]
-    return subprocess.run(command, input=stdin, stdout=subprocess.PIPE, check=True).stdout
-
-
 past = [Path(f"day{day}") for day in range(5 * 365)]
 for day, path in enumerate(past):
     path.write_bytes(report(day))
 
-run("ship", "init", "--name", "aurora", "--peer", "bergen")
-run("shore", "init", "--name", "bergen", "--peer", "aurora")
-run("ship", "propose", *past)
-run("shore", "receive", "ship/outbox/proposal-1.pkt")
-run("ship", "receive", "shore/outbox/ack-1.pkt")
+ship, shore = make_offices()
+assert agree(ship, shore, *past) == 1
 
 # Each text, and the most bytes that its packet may take.
 usual = report(9000)
