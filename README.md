@@ -1,54 +1,152 @@
 # Ship to Shore Phrasebook
 
-`phrasebook` shortens routine reports on an expensive, unreliable link. It learns repeated phrases
-from past reports, proposes them to the other office as a numbered edition of a dictionary, and
-once that's acknowledged, sends each report as the cheapest mix of phrase numbers and literal text.
+`phrasebook` shortens a ship's routine reports on an expensive, unreliable link. It learns repeated
+phrases from past reports, and proposes them to the shore office as a numbered edition of a
+dictionary. Once the shore has acknowledged that edition, each report goes as the cheapest mix of
+phrase numbers and literal text, and comes out byte for byte as it went in.
 
-Build it with `stet release -o out/phrasebook`, and put out/ on your PATH.
+Build it with `stet release -o out/phrasebook`, and put out/ on your PATH. Then run the examples
+below in order, in an empty folder.
 
-## Using it
+## Sending a report
 
-Each office is a folder. Packets appear in its outbox/ for you to carry over the link (remove them
-once they're sent), and reports that arrive appear in its inbox/. Here both are on one machine:
+Each office is a folder. Packets appear in its outbox/ for you to carry over the link, and you can
+remove them once they're sent. Reports that arrive appear in its inbox/. Here both offices are on one
+machine. First make them, and a few reports:
 
-    for day in 1 2 3 4; do
-      echo "Fresh water remaining on board: ${day}00 tonnes at midnight" > day$day.txt
-    done
+```sh
+phrasebook ship init --name aurora --peer bergen
+phrasebook shore init --name bergen --peer aurora
 
-    phrasebook ship init --name aurora --peer bergen
-    phrasebook shore init --name bergen --peer aurora
+for day in 1 2 3 4; do
+  echo "Fresh water remaining on board: ${day}00 tonnes at midnight" > day$day.txt
+done
+```
 
-    phrasebook ship propose day1.txt day2.txt day3.txt
-    phrasebook shore receive ship/outbox/proposal-1.pkt
-    phrasebook ship receive shore/outbox/ack-1.pkt
+The ship learns from the first three days and proposes edition 1, which the shore acknowledges:
 
-    phrasebook ship encode day4.txt
-    phrasebook shore receive ship/outbox/report-1.pkt
-    cat shore/inbox/report-1.txt
-    phrasebook ship status
+```sh
+phrasebook ship propose day1.txt day2.txt day3.txt
+phrasebook shore receive ship/outbox/proposal-1.pkt
+phrasebook ship receive shore/outbox/ack-1.pkt
+```
 
-The last command prints what each phrase has saved and cost, in bytes:
+Now the fourth day's report crosses in 17 bytes:
 
-    From aurora to bergen: reports use edition 1
-    1 report, 55 bytes as 17. Proposals took 65, so the link is 27 bytes behind
-    number  edition  uses  saved  cost  repaid  phrase
-         0        1     1     30    33  no      "Fresh water remaining on board: "
-         1        1     1     19    21  no      " tonnes at midnight\n"
+```sh
+phrasebook ship encode day4.txt
+phrasebook shore receive ship/outbox/report-1.pkt
+cat shore/inbox/report-1.txt
+```
+```text
+report 1 in edition 1, 55 bytes as 17: send outbox/report-1.pkt
+report 1 in edition 1, 55 bytes: read inbox/report-1.txt
+Fresh water remaining on board: 400 tonnes at midnight
+```
 
-    From bergen to aurora: the latest edition here is 0
-    0 reports, 0 bytes as 0. Proposals took 0, so the link is 0 bytes ahead
+The shore can propose and encode too, with a dictionary of its own. `decode PACKET` prints a report
+and records nothing. `encode` and `decode` take `-` for standard input.
+
+The exit code is 1 if a packet or a request is refused, and 2 for trouble with the command line or a
+file. With 101 or 141, the output was lost but the work may be done.
+
+### Seeing what the phrases have saved
+
+`status` prints what each phrase has saved and cost, in bytes:
+
+```sh
+phrasebook ship status
+```
+```text
+From aurora to bergen: reports use edition 1
+1 report, 55 bytes as 17. Proposals took 65, so the link is 27 bytes behind
+Unconfirmed: 1
+number  edition  uses  saved  cost  repaid  phrase
+     0        1     1     30    33  no      "Fresh water remaining on board: "
+     1        1     1     19    21  no      " tonnes at midnight\n"
+
+From bergen to aurora: the latest edition here is 0
+0 reports, 0 bytes as 0. Proposals took 0, so the link is 0 bytes ahead
+```
+
+Report 1 is unconfirmed because the ship hasn't yet heard that it arrived. A phrase only gets credit
+for bytes that the other phrases couldn't have saved in its place. So where phrases overlap, the
+`saved` column adds up to less than the reports shrank by.
+
+### Learning more phrases
 
 Once an edition is acknowledged, it's worth proposing from the same reports again, since a later one
 can join earlier phrases into longer ones. Wording that never changes is usually learned in full by
 the second edition, though pages of it may take a third.
 
-A phrase only gets credit for bytes that the other phrases couldn't have saved in its place. So where
-phrases overlap, the `saved` column adds up to less than the reports shrank by.
+## When something goes wrong
 
-The shore can propose and encode too, with a dictionary of its own. `decode PACKET` prints a report
-and records nothing. `encode` and `decode` take `-` for standard input. The exit code is 1 if a
-packet or a request is refused, and 2 for trouble with the command line or a file. With 101 or 141,
-the output was lost but the work may be done.
+### A report is lost or damaged
+
+`encode` keeps a copy of each report in unconfirmed/, until a receipt says that it has arrived. So
+you can ask what arrived, and repeat only what didn't. Encoding it again would make a new report.
+Here the link loses report 2:
+
+```sh
+phrasebook ship encode day1.txt
+phrasebook ship query
+phrasebook shore receive ship/outbox/query-1.pkt
+phrasebook ship receive shore/outbox/receipt-1.pkt
+phrasebook ship repeat
+phrasebook shore receive ship/outbox/report-2.pkt
+```
+```text
+report 2 in edition 1, 55 bytes as 17: send outbox/report-2.pkt
+query 1 asks about 2 reports: send outbox/query-1.pkt
+query 1, 1 of 2 arrived: send outbox/receipt-1.pkt
+receipt 1: 1 newly confirmed, 1 missing
+report 2 again, 17 bytes: send outbox/report-2.pkt
+report 2 in edition 1, 55 bytes: read inbox/report-2.txt
+```
+
+If you give `repeat` the numbers of unconfirmed reports, it posts those, missing or not. A repeated
+report stays unconfirmed until a later receipt. If a query or its receipt is lost, run `query` again.
+Several queries may be under way, and their receipts may come in any order. `receive` answers queries
+after its other packets, so give it the whole batch at once. All of this works from the shore too.
+
+Under what an office sends, `status` lists the reports that are `Unconfirmed:`, those of them that
+are `Missing:`, and the bytes that repeats and queries took. Under what it receives, `Missing:` lists
+the numbers that it has heard of or passed, and lacks.
+
+### Repeating a report in another edition
+
+A later edition may make a lost report much shorter, and an earlier one gets it to an office that has
+lost an edition. `repeat --edition N` picks reports as `repeat` does, and posts each with its own
+number and text as the cheapest mix in edition N, even if that's longer:
+
+```sh
+phrasebook ship repeat --edition 0 2
+```
+```text
+report 2 again in edition 0, 67 bytes: send outbox/report-2-2.pkt
+```
+
+N is 0, or any edition that the other office has acknowledged. New reports stay in their edition, and
+a plain `repeat` still posts the original packet.
+
+**The two ledgers can then differ for good.** The sender's counts the original packet, and adds the
+new one only to "Repeats and queries took". The receiver's counts whichever packet arrives first.
+
+### The offices disagree about an edition
+
+- If a proposal or its acknowledgment is lost, run `resend`. Until the edition is acknowledged,
+  reports use the one before.
+- If the receiver says that edition N is missing, run `resend N` at the sender, and then receive the
+  report again, or repeat it. Or repeat it at once in an edition that the receiver has.
+- If the sender shows a higher cost for edition N's phrases than the receiver does, its last resend
+  was lost, and an earlier attempt was acknowledged. No harm is done. `resend N` makes them agree, at
+  the cost of one more attempt.
+- If the offices' editions differ, as after the sender is restored from an old backup, reports still
+  work in the last edition that they share. To learn more phrases, make new folders at both ends,
+  with a new name such as `aurora-2` for one office, so that they refuse the old packets. Keep the
+  old folders for late reports.
+
+### A command fails or is killed
 
 Each `encode` makes a new report, even of the same text. One that fails is safe to run again, unless
 its error says `report 7 may have been made: check status before encoding it again`. **One that's
@@ -58,69 +156,13 @@ reports made, which is also the latest one's number. If that has gone up by one 
 `encode`, the report was made: send its packet from the outbox, and don't encode it again. If not,
 run the same `encode` again. A packet in the outbox doesn't tell you which.
 
-| If | Then |
-|-|-|
-| A report is lost or damaged | Run `phrasebook ship repeat 7`, or find which with a query (see below). Encoding it again makes a new report. |
-| A query or its receipt is lost | Run `phrasebook ship query` again. |
-| A proposal or its acknowledgment is lost | Run `phrasebook ship resend`. Until it's acknowledged, reports use the edition before. |
-| The ship shows a higher cost for edition 1's phrases than the shore does | The last resend was lost, and an earlier attempt was acknowledged. No harm is done. `phrasebook ship resend 1` makes them agree, at the cost of one more attempt. |
-| The shore says that edition 1 is missing | Run `phrasebook ship resend 1`, and then receive the report again, or repeat it. Or fall back at once on an edition that it has, with `phrasebook ship repeat --edition 0 7`. |
-| The offices' editions differ, as after the sender is restored from an old backup | Reports still work in the last edition that they share. To learn more phrases, make new folders at both ends, with a new name for one office (`aurora-2`), so that they refuse the old packets. Keep the old folders for late reports. |
+### After a restore
 
-Studying a year of daily reports (1 MB) takes about a second, and 27 MB takes about 25 seconds and
-450 MB of memory. Text that's mostly padding or rows of zeros takes up to 15 seconds a megabyte. To
-encode or receive a report, or repeat it in another edition, takes up to about half a second and
-30 MB for each megabyte. Long codes in a handful of symbols, such as binary digits or DNA, can take
-up to 3 seconds a megabyte if they're packed with no separators and nearly every code is a phrase.
-Packets are checksummed against accidents, but aren't encrypted or signed.
+Back up an office's whole folder, since the kept copies aren't in its state file.
 
-## Finding lost reports
-
-`encode` keeps a copy of each report in unconfirmed/, until a receipt says that it has arrived. So
-you can clear the outbox, and later ask what arrived and repeat only what didn't:
-
-    phrasebook ship encode day1.txt                     # The link loses this one.
-    phrasebook ship query
-    phrasebook shore receive ship/outbox/query-1.pkt
-    phrasebook ship receive shore/outbox/receipt-1.pkt  # receipt 1: 1 newly confirmed, 1 missing
-    phrasebook ship repeat
-    phrasebook shore receive ship/outbox/report-2.pkt
-
-`repeat 4 7` posts those unconfirmed reports, missing or not. A repeated report stays unconfirmed
-until a later receipt. Several queries may be under way, and their receipts may come in any order.
-`receive` answers queries after its other packets, so give it the whole batch at once.
-All of this works from the shore too. `status` has up to three lines under what an office sends:
-
-    Unconfirmed: 1, 4-6
-    Missing: 1
-    Repeats and queries took 1,204 bytes
-
-Under what it receives, `Missing:` lists the numbers that it has heard of or passed, and lacks.
-
-Both offices need this version before you query, since an earlier one calls a query damaged. It
-opens their folders as they are, but an earlier version can't read a state that it has saved.
-Reports that were encoded before the upgrade aren't kept.
-
-## Repeating in another edition
-
-A later edition may make a lost report much shorter, and an earlier one gets it to an office that has
-lost an edition. `repeat --edition N` picks reports as `repeat` does, and posts each with its own
-number and text as the cheapest mix in edition N, even if that's longer:
-
-    phrasebook ship repeat --edition 1 4
-    # report 4 again in edition 1, 17 bytes: send outbox/report-4-2.pkt
-
-N is 0, or any edition that the other office has acknowledged. New reports stay in their edition, and
-a plain `repeat` still posts the original packet. The receiver needs no upgrade.
-
-**The two ledgers can then differ for good.** The sender's counts the original packet, and adds the
-new one only to "Repeats and queries took". The receiver's counts whichever packet arrives first.
-
-## After a restore
-
-Back up an office's whole folder, since the kept copies aren't in its state file. A restored sender
-forgets the reports and queries since its backup, and uses their numbers again. The other office
-tells them apart by their text, and receipts for forgotten queries are refused. Three risks remain:
+A restored sender forgets the reports and queries since its backup, and uses their numbers again. The
+other office tells them apart by their text, and receipts for forgotten queries are refused. Three
+risks remain:
 
 - If a new edition has the same CRC-32 as a forgotten one, and the old acknowledgment arrives,
   reports decode to the wrong text without warning. That's one chance in four billion for ordinary
@@ -130,6 +172,22 @@ tells them apart by their text, and receipts for forgotten queries are refused. 
 - The first version recorded an arrival only by its number and CRC-32. A new report that has both is
   taken for it, and is confirmed without being delivered. For a different text, that's one chance in
   four billion, but certain if both texts end with their own CRC-32.
+
+### After an upgrade
+
+This version opens the folders of earlier ones as they are, but a version from before `query` can't
+read a state that it has saved. Such a version also calls a query damaged, so upgrade both offices
+before you query. It can still receive a repeat in another edition. The reports that it encoded
+weren't kept, so they're never unconfirmed.
+
+## Limits
+
+- Studying a year of daily reports (1 MB) takes about a second, and 27 MB takes about 25 seconds and
+  450 MB of memory. Text that's mostly padding or rows of zeros takes up to 15 seconds a megabyte.
+- To encode or receive a report, or repeat it in another edition, takes up to about half a second and
+  30 MB for each megabyte. Long codes in a handful of symbols, such as binary digits or DNA, can take
+  up to 3 seconds a megabyte if they're packed with no separators and nearly every code is a phrase.
+- Packets are checksummed against accidents, but aren't encrypted or signed.
 
 ## What's proved
 
@@ -175,14 +233,14 @@ right files, and that it's safe from crashes and from other commands, are only t
   error that ends it is in saving the state. That it goes on to post, print and count each of the
   others is only tested.
 
-Of the packets' format:
+This is proved of the packets' format:
 
 - **Asking is cheap.** A query and its receipt take at most 40 bytes, plus 14 for each report that's
   asked about, for an office's first 34 billion reports. That the commands add nothing to those
   packets is only tested.
 
-Of a sender and a receiver in memory, if neither is restored from a backup, and their packets may
-arrive late, twice or never, but aren't damaged:
+These are proved of a sender and a receiver in memory, if neither is restored from a backup, and their
+packets may arrive late, twice or never, but aren't damaged:
 
 - The receiver holds every edition that reports use, and no edition that the sender doesn't.
 - The receiver's ledger charges each of its editions for at least one attempt to send it, and never
@@ -198,7 +256,8 @@ arrive late, twice or never, but aren't damaged:
 
 ## What's only tested
 
-- The mix of phrases and literals is the cheapest (against a slow search), in a repeat's edition too.
+- The mix of phrases and literals is the cheapest that a slow search can find, in a repeat's
+  edition too.
 - Useful phrases are found. Where padding or wording repeats, a first edition gains at least three
   quarters of what the best single phrase in a sample would. Where up to 1,000 bytes of wording never
   change, two editions leave nothing to gain by cutting it into the longest phrases, even if parts of
@@ -223,7 +282,7 @@ arrive late, twice or never, but aren't damaged:
 - Confirmed reports' copies are removed, and no others that the backlog lists.
 - Damaged and misaddressed packets, and those from another dictionary, are refused. This relies on
   32-bit checksums. So are malformed ones whose checksum is right.
-- Which files `propose` studies, that `receive` goes through all of its packets, and the tables that
-  are printed.
-- The files: each is written under the right name, no report replaces another, state survives kills,
-  power cuts and disk errors, and commands that run at the same time take turns.
+- `propose` studies the right files, a bad packet doesn't stop `receive` from taking the others, and
+  the printed tables are right.
+- Each file is written under the right name, and no report replaces another. The state survives
+  kills, power cuts and disk errors, and commands that run at the same time take turns.
