@@ -1,11 +1,5 @@
 # Notes
 
-## Open questions
-- **Should `receive` go on after a disk error in its own office?** A folder in a report's place in
-  inbox/ stops it with exit code 2, and so does one that isn't empty in a confirmed copy's place. It
-  loses nothing, but the packets after that, and the batch's queries, wait for another `receive`. It
-  stops because a report may be in the inbox and not recorded, and a receipt would then break rule 8.
-
 ## Rules that must always hold
 1. My report only uses an edition that the other office has acknowledged. A new one uses the latest
    of those, whatever I've repeated.
@@ -68,7 +62,6 @@
 - Receipts count however late or often they come, and what's confirmed stays so. A receipt doesn't
   mark a report as missing if that was repeated after the query was made.
 - A receipt is refused unless this office made a query with that number about those very reports.
-- Taking a receipt also removes the copies of reports that a restore made the office forget.
 
 ### Repeats
 - `repeat` posts each report once, in rising order. With `--edition`, each line names the edition,

@@ -79,6 +79,9 @@ Once an edition is acknowledged, it's worth proposing from the same reports agai
 can join earlier phrases into longer ones. Wording that never changes is usually learned in full by
 the second edition, though pages of it may take a third.
 
+Copies of one report count as separate reports in `propose`, so they can make one-off wording look
+worth an edition. Give it each report once.
+
 ## When something goes wrong
 
 ### A report is lost or damaged
@@ -112,6 +115,9 @@ after its other packets, so give it the whole batch at once. All of this works f
 Under what an office sends, `status` lists the reports that are `Unconfirmed:`, those of them that
 are `Missing:`, and the bytes that repeats and queries took. Under what it receives, `Missing:` lists
 the numbers that it has heard of or passed, and lacks.
+
+A report whose packet and kept copy are both lost stays missing for good. Every query asks about it,
+and `repeat` names it and exits with 2. You can only send its text again as a new report.
 
 ### Repeating a report in another edition
 
@@ -156,9 +162,18 @@ reports made, which is also the latest one's number. If that has gone up by one 
 `encode`, the report was made: send its packet from the outbox, and don't encode it again. If not,
 run the same `encode` again. A packet in the outbox doesn't tell you which.
 
+`receive` stops at a disk error in its own office, such as a folder in a report's place in inbox/, and
+exits with 2. Nothing is lost, but you have to mend the fault and run it again with the same packets.
+
 ### After a restore
 
 Back up an office's whole folder, since the kept copies aren't in its state file.
+
+**Restoring the receiver loses the reports that were confirmed since its backup.** The sender has
+removed their copies, so it can't repeat them.
+
+**A receipt removes the copy of a report that a restore or a killed `encode` made the sender forget,**
+even if that report never arrived.
 
 A restored sender forgets the reports and queries since its backup, and uses their numbers again. The
 other office tells them apart by their text, and receipts for forgotten queries are refused. Three
@@ -183,7 +198,8 @@ weren't kept, so they're never unconfirmed.
 ## Limits
 
 - Studying a year of daily reports (1 MB) takes about a second, and 27 MB takes about 25 seconds and
-  450 MB of memory. Text that's mostly padding or rows of zeros takes up to 15 seconds a megabyte.
+  450 MB of memory. Varied prose or numbers take more: we've measured up to 66 seconds and 885 MB for
+  27 MB. Text that's mostly padding or rows of zeros takes up to 15 seconds a megabyte.
 - To encode or receive a report, or repeat it in another edition, takes up to about half a second and
   30 MB for each megabyte. Long codes in a handful of symbols, such as binary digits or DNA, can take
   up to 3 seconds a megabyte if they're packed with no separators and nearly every code is a phrase.

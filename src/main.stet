@@ -103,7 +103,9 @@ fn warn(code: u8, doubt: MayBeMade) -> u8 {
 }
 
 // One bad packet doesn't hold up the others. Queries wait until the end, so that their receipts
-// count the reports that came with them. Returns the exit code.
+// count the reports that came with them. A disk error in the office itself ends the run, since a
+// report may then be in the inbox and not recorded, and a receipt would call it missing. Returns
+// the exit code.
 fn receive_all(dir: Path, files: [cli.File]) -> u8 {
   claim before commands.receive(_, bytes) {
     any io.read(path, _) returned contents {

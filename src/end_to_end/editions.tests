@@ -15,6 +15,13 @@ test "a report that's named twice is studied once" with scenarios {
   })
 }
 
+test "copies of one report count separately" with scenarios {
+  with_offices(() => {
+    write_file("spare", contents("water1"))
+    expect output_of("ship propose water1 spare").ends_with("send outbox/proposal-1.pkt\n")
+  })
+}
+
 test "a report that's nearly all padding is worth an edition" with scenarios {
   with_offices(() => {
     write_file("wide", List.filled_by(80, row => "{row}" + " ".repeat(300 + row % 40)).join(""))

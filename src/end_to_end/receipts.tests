@@ -1,5 +1,5 @@
 // Finding lost reports, with queries and receipts.
-import server/scenarios { read_file_bytes, run_command, write_file }
+import server/scenarios { read_file_bytes, remove_file, run_command, write_file }
 import ./offices {
   backlog_of, complaint, contents, copies, gaps_of, lose_first_report, output_of, propose_water,
   unreadable, with_offices,
@@ -193,5 +193,21 @@ test "in any order, a batch's queries are answered last, and its reports aren't 
     for carried in batch {
       if carried is :report(n) { expect not repeated.contains("report {n} ") }
     }
+  })
+}
+
+test "a disk error in its own office stops a receive, and running it again finishes the batch"
+    with scenarios {
+  with_offices(() => {
+    for _ in 1..=2 { _ = output_of("ship encode note") }
+    _ = output_of("ship query")
+    write_file("shore/inbox", "a file is in the way")
+    receive =
+      "shore receive ship/outbox/query-1.pkt ship/outbox/report-1.pkt ship/outbox/report-2.pkt"
+    stopped = run_command(receive)
+    expect (stopped.exit_code, stopped.stdout, stopped.stderr.lines().size) == (2, "", 1)
+
+    remove_file("shore/inbox")
+    expect output_of(receive).ends_with("query 1, 2 of 2 arrived: send outbox/receipt-1.pkt\n")
   })
 }

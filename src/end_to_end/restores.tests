@@ -2,7 +2,8 @@
 import crc
 import server/scenarios { read_file, run_command, write_file }
 import ./offices {
-  agree_on_water, complaint, contents, gaps_of, output_of, propose_water, unreadable, with_offices,
+  agree_on_water, complaint, contents, copies, gaps_of, lose_first_report, output_of, propose_water,
+  unreadable, with_offices,
 }
 
 // ## The sender
@@ -74,6 +75,21 @@ test "after a restore, another text with a report's number and CRC doesn't confi
   })
 }
 
+test "a receipt removes the copy of a report that the sender has forgotten" with scenarios {
+  with_offices(() => {
+    backup = contents("ship/state")
+    _ = output_of("ship encode water1")
+    write_file("ship/state", backup)
+    _ = output_of("ship encode note")
+    expect copies().size == 2
+
+    _ = output_of("ship query")
+    _ = output_of("shore receive ship/outbox/query-1.pkt")
+    _ = output_of("ship receive shore/outbox/receipt-1.pkt")
+    expect copies().map(path => contents(path)) == [contents("ship/outbox/report-1-2.pkt")]
+  })
+}
+
 test "offices that start over under a new name aren't caught by a late proposal" with scenarios {
   with_offices(() => {
     _ = output_of(propose_water)
@@ -117,5 +133,15 @@ test "a report that was refused hasn't arrived" with scenarios {
     expect run_command("shore receive ship/outbox/report-1.pkt").exit_code == 1
     expect gaps_of("shore") == []
     expect output_of("shore receive ship/outbox/query-1.pkt").starts_with("query 1, 0 of 1 arrived")
+  })
+}
+
+test "a report that was confirmed since the receiver's backup can't be repeated" with scenarios {
+  with_offices(() => {
+    backup = contents("shore/state")
+    lose_first_report()
+    _ = output_of("ship receive shore/outbox/receipt-1.pkt")
+    write_file("shore/state", backup)
+    expect run_command("ship repeat 2") == complaint(1, "report 2 isn't kept here")
   })
 }

@@ -1,8 +1,8 @@
 // One report that can't be repeated doesn't hold up the others.
 import server/scenarios { CommandResult, main_host, remove_file, run_command, write_file }
 import ./offices {
-  agree_on_water, backlog_of, call_limit, contents, copies, files_in, output_of, run_with_fault,
-  with_offices,
+  agree_on_water, backlog_of, call_limit, complaint, contents, copies, files_in, lose_first_report,
+  output_of, run_with_fault, with_offices,
 }
 
 // The ship has sent three reports in edition 0 and then agreed on edition 1. Its outbox is empty.
@@ -72,6 +72,20 @@ test "a copy that's lost, damaged or unreadable isn't sent, and doesn't hold up 
       } else {
         ["Unconfirmed: 1-3", took(2 * repeating.size)]
       }
+  })
+}
+
+test "a report whose packet and copy are both lost stays missing" with scenarios {
+  with_offices(() => {
+    lose_first_report()
+    remove_file(copies()[0])
+    for number in 2..=3 {
+      _ = output_of("ship query")
+      _ = output_of("shore receive ship/outbox/query-{number}.pkt")
+      _ = output_of("ship receive shore/outbox/receipt-{number}.pkt")
+      expect run_command("ship repeat")
+        == complaint(2, "the kept copy of report 1 is lost or damaged")
+    }
   })
 }
 
