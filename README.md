@@ -190,10 +190,10 @@ risks remain:
 
 ### After an upgrade
 
-This version opens the folders of earlier ones as they are, but a version from before `query` can't
-read a state that it has saved. Such a version also calls a query damaged, so upgrade both offices
-before you query. It can still receive a repeat in another edition. The reports that it encoded
-weren't kept, so they're never unconfirmed.
+This version opens the folders of earlier ones as they are. A version from before `query` can't read
+a state that this one has saved, and calls a query damaged, so upgrade both offices before you query.
+Reports that such a version encoded weren't kept, so they're never unconfirmed. A receiver needs no
+upgrade to take a repeat in another edition.
 
 ## Limits
 
